@@ -1,0 +1,21 @@
+# Notes
+
+## Open questions about the spec
+The spec gives no board, no ending and no protocol. These are the choices that shape the game most.
+- **How does the scaffold rise?** A pole may reach one level above the highest fixed joint. With the
+  whole height open from the start, careful players built for fifty turns without a capture, and
+  then one pole took nearly every point.
+- **May a useless pole be played?** Yes, unless both of its ends are already fixed. Those poles
+  would only be a long supply of passes.
+- **When does a game end?** When a joint on the top level is fixed.
+- **Do exact angles ever count?** No. A joint that's lashed to two fixed joints is fixed even if
+  the three are drawn in a straight line.
+
+## Rules that must always hold
+1. A joint is captured once, by the move that first fixes it to the ground.
+2. A pole that removes no freedom captures nothing.
+3. Which joints are fixed depends only on the poles present, whatever order they were added in.
+4. A joint is called fixed exactly when it can't move, and the picture shows which ones still sway.
+5. My score is the sum of the heights of the joints that I captured.
+6. Nobody plays out of turn, and a move that's refused changes nothing.
+7. A builder who leaves or stalls can't hold up everyone else's game.
