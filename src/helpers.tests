@@ -1,11 +1,11 @@
 import ./grid { Joint, Pole }
 
-// Reads poles that are written as "a0 a1, a1 b1".
-pub fn poles_of(text: Str) -> List<Pole> {
-  text.split(',').map(ends => {
-    [a, b] = ends.words().filter_map(word => grid.parse_joint(word)) else panic("bad joints")
-    grid.pole_between(a, b) else panic("bad pole")
-  })
+pub fn pole_of(ends: Str) -> Pole {
+  [a, b] = ends.words().filter_map(word => grid.parse_joint(word)) else panic("bad joints")
+  grid.pole_between(a, b) else panic("bad pole")
 }
+
+// Reads poles that are written as "a0 a1, a1 b1".
+pub fn poles_of(text: Str) -> List<Pole> { text.split(',').map(ends => pole_of(ends)) }
 
 pub fn names_of(joints: [Joint]) -> Text { joints.map(joint => grid.joint_name(joint)).join(" ") }
