@@ -1,11 +1,13 @@
-// The state that all connections share: who is here, and what each has yet to be sent. A change
-// runs on a draft, so if it fails or panics, the state stays as it was.
+// The state that all connections share: the players, their sites, and what each player has yet to
+// be sent. A change runs on a draft, so if it fails or panics, the state stays as it was.
 import shared_state { SharedState, Table, Tx, Visitor }
 import tasks
-import ./command { Name }
+import ./command { Command, Name, Refused, refused }
+import ./site { Site }
 
 // A player who falls further behind than this is disconnected.
 const max_outbox_size = 64 << 10
+const max_listed_sites = 20
 const output_added = tasks.Notify.new()
 
 pub shared port SharedHall = SharedState<Hall>
@@ -13,11 +15,15 @@ pub shared port SharedHall = SharedState<Hall>
 // What a player has yet to be sent. If `is_last` is set, the connection ends after that.
 pub data Outbox { text: Text = "", is_last: Bool = false }
 
-type Player { outbox: Outbox = Outbox {} }
+type Player { site: Name? = none, outbox: Outbox = Outbox {} }
 
-pub type Hall { players: Table<Name, Player> = Table() }
+// A site lasts only while someone is at it, so there are never more sites than players.
+pub type Hall { players: Table<Name, Player> = Table(), sites: Table<Name, Site> = Table() }
 
-fn Hall.visit_tables(edit self, edit visitor: Visitor) { @players.visit(edit visitor) }
+fn Hall.visit_tables(edit self, edit visitor: Visitor) {
+  @players.visit(edit visitor)
+  @sites.visit(edit visitor)
+}
 
 pub fn new() -> SharedState<Hall> { shared_state.new(Hall {}, Hall.visit_tables) }
 
@@ -25,11 +31,64 @@ pub fn new() -> SharedState<Hall> { shared_state.new(Hall {}, Hall.visit_tables)
 pub fn Hall.arrive(edit self, edit tx: Tx, name: Name) -> Bool {
   if @players.has(name) { return false }
   @players.put(name, Player {})
-  @tell(edit tx, name, "Hello, {name}.")
+  @tell(edit tx, name, "Hello, {name}. You can type:\n{command.help}")
   true
 }
 
-pub fn Hall.depart(edit self, name: Name) { @players.remove(name) }
+pub fn Hall.depart(edit self, edit tx: Tx, name: Name) {
+  if @players.get(name)?.site is some(site_name) { @remove_from_site(edit tx, name, site_name) }
+  @players.remove(name)
+}
+
+pub fn Hall.obey(edit self, edit tx: Tx, name: Name, order: Command) fails Refused {
+  match order {
+    :sites => @tell(edit tx, name, @site_list())
+    :join(site_name) => @join(edit tx, name, site_name)
+    :leave => {
+      site_name = @site_of(name)
+      @remove_from_site(edit tx, name, site_name)
+      @tell(edit tx, name, "You left {site_name}.")
+    }
+    :help => @tell(edit tx, name, command.help)
+    :quit => {
+      @tell(edit tx, name, "Goodbye.")
+      @players.at_to_edit(name).outbox.is_last = true
+    }
+    :blank => {}
+  }
+}
+
+fn Hall.site_of(self, name: Name) -> Name fails Refused {
+  @players.at(name).site else fail refused("You aren't at a site. Join one, as in: join pagoda")
+}
+
+fn Hall.site_list(self) -> Text {
+  open = @sites.keys_where((_, site) => site.has_room()).sorted()
+  if open.is_empty() { return "No site has room. Open one, as in: join pagoda" }
+  var lines = open.first_items(max_listed_sites)
+    .map(site_name => { "{site_name}: {@sites.at(site_name).builders.join(", ")}" })
+
+  if open.size > lines.size { lines.push("and {open.size - lines.size} more") }
+  lines.join("\n")
+}
+
+fn Hall.join(edit self, edit tx: Tx, name: Name, site_name: Name) fails Refused {
+  if @players.at(name).site is some(current) { fail refused("You're already at {current}.") }
+  news = @sites.get_or_insert(site_name, Site()).join(name)
+  @players.at_to_edit(name).site = site_name
+  @tell_site(edit tx, site_name, news)
+}
+
+fn Hall.remove_from_site(edit self, edit tx: Tx, name: Name, site_name: Name) {
+  @players.at_to_edit(name).site = none
+  news = @sites.at_to_edit(site_name).leave(name)
+  @tell_site(edit tx, site_name, news)
+  if @sites.at(site_name).builders.is_empty() { @sites.remove(site_name) }
+}
+
+fn Hall.tell_site(edit self, edit tx: Tx, site_name: Name, message: Str) {
+  for name in copy @sites.at(site_name).builders { @tell(edit tx, name, message) }
+}
 
 // Adds a message of one or more lines to a player's outbox.
 pub fn Hall.tell(edit self, edit tx: Tx, name: Name, message: Str) {

@@ -63,3 +63,39 @@ test "a shutdown says goodbye, and doesn't wait for an idle player" with scenari
     expect receive("ann") == "The server is shutting down. Goodbye.\n"
   })
 }
+
+test "players gather at a site, which closes when the last one goes" with scenarios {
+  with_server(() => {
+    sign_in(["ann", "bob", "cy"])
+    expect send("ann", "leave") == "You aren't at a site. Join one, as in: join pagoda\n"
+    expect send("ann", "join pagoda").starts_with("ann joined. Builders here: ann.")
+    expect send("ann", "join tower") == "You're already at pagoda.\n"
+    joined = send("bob", "join pagoda")
+    expect joined.starts_with("bob joined. Builders here: ann, bob.")
+    expect receive("ann") == joined
+    expect send("cy", "sites") == "pagoda: ann, bob\n"
+
+    close("ann")
+    expect receive("bob") == "ann left.\n"
+    expect send("bob", "leave") == "You left pagoda.\n"
+    expect send("cy", "sites") == "No site has room. Open one, as in: join pagoda\n"
+  })
+}
+
+test "of five who join a site at once, four get in" with scenarios {
+  with_server(() => {
+    names: List<Str> = ["ann", "bob", "cy", "di", "ed"]
+    sign_in(names)
+    replies = simulate(only: [], () => tasks.map(names, name => send(name, "join pagoda")))
+    expect replies.count(reply => reply == "That site is full.\n") == 1
+  })
+}
+
+test "a typo gets advice, and the connection stays open" with scenarios {
+  with_server(() => {
+    sign_in(["ann"])
+    expect send("ann", "dance") == "That isn't a command. Type help for the list.\n"
+    expect send("ann", "") == ""
+    expect send("ann", "help").contains("join SITE")
+  })
+}

@@ -17,11 +17,11 @@ pub const options: listener.Options = listener.Options {
   limits: tasks.Limits { cpu: :per_slice(10s), memory: 4 << 20 },
 }
 
-// However the connection ends, its Presence is dropped, and that frees the name.
+// However the connection ends, its Presence is dropped, and that frees the name and the seat.
 unique type Presence { name: Name } cleanup depart(name)
 
 fn depart(name: Name) {
-  shared_state.change(SharedHall, (state, _) => state.depart(name))
+  shared_state.change(SharedHall, (state, tx) => state.depart(edit tx, name))
 }
 
 pub fn handle_connection(edit connection: listener.Connection) {
@@ -40,7 +40,16 @@ pub fn handle_connection(edit connection: listener.Connection) {
       () => shared_state.read(SharedHall, state => state.has_output(name)),
     ) else continue
 
-    if line == "quit" { return connection.send("Goodbye.\n") }
+    obey(name, line.utf8_lossy())
+  }
+}
+
+fn obey(name: Name, line: Str) {
+  {
+    order = command.parse(line)
+    shared_state.change(SharedHall, (state, tx) => state.obey(edit tx, name, order))
+  } catch refusal {
+    shared_state.change(SharedHall, (state, tx) => state.tell(edit tx, name, refusal.why))
   }
 }
 
