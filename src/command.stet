@@ -1,4 +1,5 @@
 // What a player can type. Case doesn't matter, and nor does the space around words.
+import ./grid { Joint, Pole }
 
 pub const max_name_size = 16
 
@@ -15,12 +16,26 @@ expect parse_name(" Ann2 ") == "ann2"
 expect parse_name("a".repeat(16)) is not none
 expect parse_name(each("", "ann lee", "ann\u{1b}", "zoë", "a".repeat(17))) is none
 
-pub type Command = sites | join(site: Name) | leave | help | quit | blank
+pub type Command =
+  | sites
+  | join(site: Name)
+  | leave
+  | start
+  | lash(Pole)
+  | board
+  | rules
+  | help
+  | quit
+  | blank
 
 pub const help = """
   sites       list the sites that have room
   join SITE   join a site, or open it if it's new
-  leave       leave your site
+  start       start a game with the 2 to 4 builders at your site
+  a0 b1       lash a pole between two joints (or: lash a0 b1)
+  board       draw the scaffold again
+  leave       leave your site, and give up any game
+  rules       explain the game and its picture
   help        show this list
   quit        disconnect
   """
@@ -38,11 +53,30 @@ pub fn parse(line: Str) -> Command fails Refused {
     ["join"] => fail refused("Say which site, as in: join pagoda")
     ["join", site] => :join(parse_name(site) else fail refused(name_rule))
     ["leave"] => :leave
+    ["start"] => :start
+    ["board"] => :board
+    ["rules"] => :rules
     ["help"] => :help
     ["quit"] => :quit
+    ["lash", a, b] => :lash(parse_pole(a, b))
+    ["lash", ..] => fail refused("Name the pole's two ends, as in: lash a0 b1")
+    [a, b] if a.size == 2 and a[1].is_digit() => :lash(parse_pole(a, b))
     else => fail refused("That isn't a command. Type help for the list.")
   }
 }
 
+fn parse_pole(a: Str, b: Str) -> Pole fails Refused {
+  grid.pole_between(parse_joint(a), parse_joint(b))
+    else fail refused("A pole joins two joints that are next to each other.")
+}
+
+fn parse_joint(word: Str) -> Joint fails Refused {
+  grid.parse_joint(word)
+    else fail refused("Joints run from a0 to {grid.joint_name(grid.joint_count - 1)}.")
+}
+
 expect parse("  JOIN  Pagoda ") == :join("pagoda")
 expect parse(each("join", "join a b", "join a!", "leave now", "dance")) fails Refused { .. }
+expect parse(each("a0 b1", "B1 A0", "lash a0 b1")) == :lash(Pole { low: 0, high: 6 })
+expect parse(each("a0 a7", "f1 e1", "lash x y")) fails Refused { why: "Joints run from a0 to e6." }
+expect parse(each("a0 a0", "a0 a2", "a0", "lash a0", "a0 a1 a2")) fails Refused { .. }

@@ -3,6 +3,7 @@
 import shared_state { SharedState, Table, Tx, Visitor }
 import tasks
 import ./command { Command, Name, Refused, refused }
+import ./news
 import ./site { Site }
 
 // A player who falls further behind than this is disconnected.
@@ -49,6 +50,10 @@ pub fn Hall.obey(edit self, edit tx: Tx, name: Name, order: Command) fails Refus
       @remove_from_site(edit tx, name, site_name)
       @tell(edit tx, name, "You left {site_name}.")
     }
+    :start => @act_at_site(edit tx, @site_of(name), site => site.start())
+    :lash(pole) => @act_at_site(edit tx, @site_of(name), site => site.lash(name, pole))
+    :board => @tell(edit tx, name, @sites.at(@site_of(name)).position())
+    :rules => @tell(edit tx, name, news.rules)
     :help => @tell(edit tx, name, command.help)
     :quit => {
       @tell(edit tx, name, "Goodbye.")
@@ -74,19 +79,21 @@ fn Hall.site_list(self) -> Text {
 
 fn Hall.join(edit self, edit tx: Tx, name: Name, site_name: Name) fails Refused {
   if @players.at(name).site is some(current) { fail refused("You're already at {current}.") }
-  news = @sites.get_or_insert(site_name, Site()).join(name)
+  if not @sites.has(site_name) { @sites.put(site_name, Site()) }
+  @act_at_site(edit tx, site_name, site => site.join(name))
   @players.at_to_edit(name).site = site_name
-  @tell_site(edit tx, site_name, news)
 }
 
 fn Hall.remove_from_site(edit self, edit tx: Tx, name: Name, site_name: Name) {
   @players.at_to_edit(name).site = none
-  news = @sites.at_to_edit(site_name).leave(name)
-  @tell_site(edit tx, site_name, news)
+  @act_at_site(edit tx, site_name, site => site.leave(name))
   if @sites.at(site_name).builders.is_empty() { @sites.remove(site_name) }
 }
 
-fn Hall.tell_site(edit self, edit tx: Tx, site_name: Name, message: Str) {
+// Changes a site, and tells its builders the news that `act` returns.
+fn Hall.act_at_site<E>(edit self, edit tx: Tx, site_name: Name, act: fn(edit Site) -> Text fails E)
+    fails E {
+  message = act(edit @sites.at_to_edit(site_name))
   for name in copy @sites.at(site_name).builders { @tell(edit tx, name, message) }
 }
 

@@ -23,6 +23,16 @@ fn sign_in(names: [Str]) {
   }
 }
 
+// Returns the news of the new game, which everyone has read.
+fn start_game(site: Str, names: [Str]) -> Text {
+  sign_in(names)
+  for name in names { _ = send(name, "join {site}") }
+  for name in names { _ = receive(name) }
+  started = send(names[0], "start")
+  for name in names[1..] { expect receive(name) == started }
+  started
+}
+
 test "a player is asked until they give a good name that's free" with scenarios {
   with_server(() => {
     sign_in(["ann"])
@@ -97,5 +107,82 @@ test "a typo gets advice, and the connection stays open" with scenarios {
     expect send("ann", "dance") == "That isn't a command. Type help for the list.\n"
     expect send("ann", "") == ""
     expect send("ann", "help").contains("join SITE")
+  })
+}
+
+test "both builders see each move, and nobody else does" with scenarios {
+  with_server(() => {
+    _ = start_game("tower", ["cy", "di"])
+    expect start_game("pagoda", ["ann", "bob"]).ends_with("\nIt's ann's turn.\n")
+    expect send("ann", "a0 b1") == receive("bob")
+    captured = send("bob", "lash b1 c0")
+    expect captured == """
+      bob lashed c0 b1 and captured b1 for 1 point!
+       2   +     +     +     +     +     [A] ann 0
+                                         [B] bob 1
+                                         Freedom left: 58
+       1   +    [B]    +     +     +
+               #   #
+             #       #
+       0  =O=====O=====O=====O=====O=
+           a     b     c     d     e
+      It's ann's turn.
+
+      """
+    expect receive("ann") == captured
+    expect receive("cy") == ""
+    expect send("cy", "board").contains("Freedom left: 60")
+  })
+}
+
+test "a refused command is explained to its sender alone, and changes nothing" with scenarios {
+  with_server(() => {
+    _ = start_game("pagoda", ["ann", "bob"])
+    _ = send("ann", "a0 a1")
+    _ = receive("bob")
+    before = send("ann", "board")
+    expect send("ann", "b0 a1") == "Wait, it's bob's turn.\n"
+    expect send("bob", "a1 a0") == "There's a pole there already.\n"
+    expect send("bob", "a1 a2") == "That's too high. Poles can reach level 1 for now.\n"
+    expect send("bob", "d1 e1") == "One end has to be on the scaffold or the ground.\n"
+    expect send("bob", "a0 b0") == "Both of those joints are fixed already.\n"
+    expect send("bob", "start") == "The game has already started.\n"
+
+    sign_in(["cy"])
+    expect send("cy", "join pagoda") == "A game is under way at that site.\n"
+    expect send("cy", "sites").starts_with("No site has room.")
+    _ = send("cy", "join tower")
+    expect send("cy", "start") == "A game needs 2 to 4 builders.\n"
+    expect send("cy", "a0 a1\nboard") == "There's no game yet. Type start to play.\n".repeat(2)
+    expect send("ann", "board") == before
+  })
+}
+
+test "of the builders who race for one joint, only the one whose turn it is gets it"
+    with scenarios {
+  with_server(() => {
+    names: List<Str> = ["ann", "bob", "cy"]
+    _ = start_game("pagoda", names)
+    _ = send("ann", "a0 b1")
+    _ = simulate(only: [], () => tasks.map(names, name => send(name, "b0 b1")))
+    _ = receive("ann")
+    board = send("ann", "board")
+    expect ["[A] ann 0", "[B] bob 1", "[C] cy 0", "cy's turn"].all(part => board.contains(part))
+  })
+}
+
+test "a game goes on without a builder who disconnects, until one is left" with scenarios {
+  with_server(() => {
+    _ = start_game("pagoda", ["ann", "bob", "cy"])
+    close("ann")
+    news = receive("bob")
+    expect news.starts_with("ann left.") and news.ends_with("It's bob's turn.\n")
+
+    // Taking the name doesn't take the seat.
+    expect send("other", "ann\njoin pagoda").ends_with("A game is under way at that site.\n")
+
+    _ = send("bob", "leave")
+    expect receive("cy").ends_with("cy wins, as the last builder here. Type start to play again.\n")
+    expect send("other", "join pagoda").starts_with("ann joined.")
   })
 }

@@ -1,24 +1,67 @@
-// A site is where a few builders gather to play.
+// A site is where a few builders gather, and play one game after another. Each method that changes
+// it returns the news for the builders who are then at the site.
 import ./command { Name, Refused, refused }
-import ./game { max_builders }
+import ./game { Game, Seat, max_builders, min_builders }
+import ./grid { Pole }
+import ./news
 
-// `builders` are the players who are here now, in the order that they came.
-pub type Site { pub readonly builders: List<Name> = [] }
+// `builders` are the players who are here now, and `game` is the latest, which may be over.
+pub type Site { pub readonly builders: List<Name> = [], game: Game? = none }
   claim @builders.size <= max_builders
 
 pub fn Site.new() -> Site { Site {} }
 
-pub fn Site.has_room(self) -> Bool { @builders.size < max_builders }
+fn Site.is_playing(self) -> Bool { @game is some(game) and not game.is_over() }
 
-// Returns the news for everyone at the site.
+pub fn Site.has_room(self) -> Bool { @builders.size < max_builders and not @is_playing() }
+
 pub fn Site.join(edit self, name: Name) -> Text fails Refused {
+  if @is_playing() { fail refused("A game is under way at that site.") }
   if not @has_room() { fail refused("That site is full.") }
   @builders.push(name)
-  "{name} joined. Builders here: {@builders.join(", ")}."
+  advice = if @builders.size < min_builders { "Wait for another." } else { "Type start to play." }
+  "{name} joined. Builders here: {@builders.join(", ")}. {advice}"
 }
 
-// Returns the news for those who stay.
 pub fn Site.leave(edit self, name: Name) -> Text {
   @builders.retain(builder => builder != name)
+  if edit @game is some(game) and not game.is_over() {
+    game.leave(seat_of(game, name))
+    return "{name} left.\n{news.of_position(game)}"
+  }
+
   "{name} left."
+}
+
+pub fn Site.start(edit self) -> Text fails Refused {
+  if @is_playing() { fail refused("The game has already started.") }
+  if @builders.size < min_builders {
+    fail refused("A game needs {min_builders} to {max_builders} builders.")
+  }
+
+  // The first move passes to the next builder with each game.
+  if @game is not none { @builders = @builders[1..] + @builders[..1] }
+  @game = Game(@builders.map(name => Text(name)))
+  "A new game! Lash a pole by naming its ends, as in: a0 b1\n{@position()}"
+}
+
+pub fn Site.lash(edit self, name: Name, pole: Pole) -> Text fails Refused {
+  edit game = @game else fail no_game_yet()
+
+  // Someone who joined after the last game has no seat in it.
+  if game.is_over() { fail refused(news.of_refusal(game, :game_over)) }
+  move = game.lash(seat_of(game, name), pole) catch refusal {
+    fail refused(news.of_refusal(game, refusal))
+  }
+
+  "{news.of_move(name, pole, move)}\n{news.of_position(game)}"
+}
+
+pub fn Site.position(self) -> Text fails Refused { news.of_position(@game else fail no_game_yet()) }
+
+fn no_game_yet() -> Refused { refused("There's no game yet. Type start to play.") }
+
+fn seat_of(game: Game, name: Name) -> Seat {
+  game.seats().first_where(seat => game.builders[seat].name == name)
+    else panic("nobody joins a site during a game")
 }
