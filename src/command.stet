@@ -23,10 +23,14 @@ pub type Command =
   | start
   | lash(Pole)
   | board
+  | dismiss
   | rules
   | help
   | quit
   | blank
+
+// A turn has no time limit, but after this long the others may choose not to wait.
+pub const patience = 5m
 
 pub const help = """
   sites       list the sites that have room
@@ -34,6 +38,7 @@ pub const help = """
   start       start a game with the 2 to 4 builders at your site
   a0 b1       lash a pole between two joints (or: lash a0 b1)
   board       draw the scaffold again
+  dismiss     send away a builder who has spent {patience.seconds() / 60} minutes on a turn
   leave       leave your site, and give up any game
   rules       explain the game and its picture
   help        show this list
@@ -55,6 +60,7 @@ pub fn parse(line: Str) -> Command fails Refused {
     ["leave"] => :leave
     ["start"] => :start
     ["board"] => :board
+    ["dismiss"] => :dismiss
     ["rules"] => :rules
     ["help"] => :help
     ["quit"] => :quit

@@ -36,23 +36,28 @@ pub fn Hall.arrive(edit self, edit tx: Tx, name: Name) -> Bool {
   true
 }
 
-pub fn Hall.depart(edit self, edit tx: Tx, name: Name) {
-  if @players.get(name)?.site is some(site_name) { @remove_from_site(edit tx, name, site_name) }
+pub fn Hall.depart(edit self, edit tx: Tx, name: Name, now: MonotonicTime) {
+  if @players.get(name)?.site is some(site_name) {
+    @remove_from_site(edit tx, name, site_name, now)
+  }
+
   @players.remove(name)
 }
 
-pub fn Hall.obey(edit self, edit tx: Tx, name: Name, order: Command) fails Refused {
+pub fn Hall.obey(edit self, edit tx: Tx, name: Name, order: Command, now: MonotonicTime)
+    fails Refused {
   match order {
     :sites => @tell(edit tx, name, @site_list())
-    :join(site_name) => @join(edit tx, name, site_name)
+    :join(site_name) => @join(edit tx, name, site_name, now)
     :leave => {
       site_name = @site_of(name)
-      @remove_from_site(edit tx, name, site_name)
+      @remove_from_site(edit tx, name, site_name, now)
       @tell(edit tx, name, "You left {site_name}.")
     }
-    :start => @act_at_site(edit tx, @site_of(name), site => site.start())
-    :lash(pole) => @act_at_site(edit tx, @site_of(name), site => site.lash(name, pole))
+    :start => @act_at_site(edit tx, @site_of(name), site => site.start(now))
+    :lash(pole) => @act_at_site(edit tx, @site_of(name), site => site.lash(name, pole, now))
     :board => @tell(edit tx, name, @sites.at(@site_of(name)).position())
+    :dismiss => @dismiss(edit tx, name, now)
     :rules => @tell(edit tx, name, news.rules)
     :help => @tell(edit tx, name, command.help)
     :quit => {
@@ -77,16 +82,24 @@ fn Hall.site_list(self) -> Text {
   lines.join("\n")
 }
 
-fn Hall.join(edit self, edit tx: Tx, name: Name, site_name: Name) fails Refused {
+fn Hall.join(edit self, edit tx: Tx, name: Name, site_name: Name, now: MonotonicTime)
+    fails Refused {
   if @players.at(name).site is some(current) { fail refused("You're already at {current}.") }
-  if not @sites.has(site_name) { @sites.put(site_name, Site()) }
+  if not @sites.has(site_name) { @sites.put(site_name, Site(now)) }
   @act_at_site(edit tx, site_name, site => site.join(name))
   @players.at_to_edit(name).site = site_name
 }
 
-fn Hall.remove_from_site(edit self, edit tx: Tx, name: Name, site_name: Name) {
+fn Hall.dismiss(edit self, edit tx: Tx, asker: Name, now: MonotonicTime) fails Refused {
+  site_name = @site_of(asker)
+  staller = @sites.at(site_name).staller(asker, now)
+  @act_at_site(edit tx, site_name, _ => "{asker} dismissed {staller} for taking too long.")
+  @remove_from_site(edit tx, staller, site_name, now)
+}
+
+fn Hall.remove_from_site(edit self, edit tx: Tx, name: Name, site_name: Name, now: MonotonicTime) {
   @players.at_to_edit(name).site = none
-  @act_at_site(edit tx, site_name, site => site.leave(name))
+  @act_at_site(edit tx, site_name, site => site.leave(name, now))
   if @sites.at(site_name).builders.is_empty() { @sites.remove(site_name) }
 }
 

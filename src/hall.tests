@@ -14,7 +14,7 @@ test "a long list of sites is cut short" {
   for number in 10..33 {
     name = Name("p{number}")
     expect state.arrive(edit tx, name)
-    state.obey(edit tx, name, :join(Name("s{number}")))
+    state.obey(edit tx, name, :join(Name("s{number}")), Clock.monotonic())
   }
 
   expect state.site_list().starts_with("s10: p10\ns11: p11\n")

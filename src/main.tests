@@ -186,3 +186,36 @@ test "a game goes on without a builder who disconnects, until one is left" with 
     expect send("other", "join pagoda").starts_with("ann joined.")
   })
 }
+
+test "a builder who stalls for five minutes can be dismissed, and no sooner" with scenarios {
+  with_server(() => {
+    _ = start_game("pagoda", ["ann", "bob", "cy", "di"])
+    wait(20m)
+    expect send("ann", "dismiss") == "It's your own turn.\n"
+    _ = send("ann", "a0 a1")
+    wait(4m)
+    expect send("cy", "dismiss").contains("Give bob another ")
+
+    // Neither the staller's other commands nor someone else's leaving restarts the clock.
+    _ = send("bob", "board\na0 a1")
+    _ = send("di", "leave")
+    wait(1m)
+    _ = receive("cy")
+    news = send("cy", "dismiss")
+    expect news.starts_with("cy dismissed bob for taking too long.\nbob left.\n")
+    expect news.ends_with("It's cy's turn.\n")
+    expect receive("bob").ends_with("cy dismissed bob for taking too long.\n")
+    expect send("bob", "b0 a1").starts_with("You aren't at a site.")
+  })
+}
+
+test "two builders who dismiss at once send away only the staller" with scenarios {
+  with_server(() => {
+    askers: List<Str> = ["cy", "di"]
+    _ = start_game("pagoda", ["ann", "bob", "cy", "di"])
+    wait(5m)
+    _ = simulate(only: [], () => tasks.map(askers, name => send(name, "dismiss")))
+    news = receive("bob")
+    expect news.count("dismissed") == 1 and news.ends_with("It's bob's turn.\n")
+  })
+}

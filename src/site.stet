@@ -6,10 +6,14 @@ import ./grid { Pole }
 import ./news
 
 // `builders` are the players who are here now, and `game` is the latest, which may be over.
-pub type Site { pub readonly builders: List<Name> = [], game: Game? = none }
+pub type Site {
+  pub readonly builders: List<Name> = [],
+  game: Game? = none,
+  turn_began: MonotonicTime,
+}
   claim @builders.size <= max_builders
 
-pub fn Site.new() -> Site { Site {} }
+pub fn Site.new(now: MonotonicTime) -> Site { Site { turn_began: now } }
 
 fn Site.is_playing(self) -> Bool { @game is some(game) and not game.is_over() }
 
@@ -23,17 +27,19 @@ pub fn Site.join(edit self, name: Name) -> Text fails Refused {
   "{name} joined. Builders here: {@builders.join(", ")}. {advice}"
 }
 
-pub fn Site.leave(edit self, name: Name) -> Text {
+pub fn Site.leave(edit self, name: Name, now: MonotonicTime) -> Text {
   @builders.retain(builder => builder != name)
   if edit @game is some(game) and not game.is_over() {
-    game.leave(seat_of(game, name))
+    seat = seat_of(game, name)
+    if seat == game.turn { @turn_began = now }
+    game.leave(seat)
     return "{name} left.\n{news.of_position(game)}"
   }
 
   "{name} left."
 }
 
-pub fn Site.start(edit self) -> Text fails Refused {
+pub fn Site.start(edit self, now: MonotonicTime) -> Text fails Refused {
   if @is_playing() { fail refused("The game has already started.") }
   if @builders.size < min_builders {
     fail refused("A game needs {min_builders} to {max_builders} builders.")
@@ -42,10 +48,11 @@ pub fn Site.start(edit self) -> Text fails Refused {
   // The first move passes to the next builder with each game.
   if @game is not none { @builders = @builders[1..] + @builders[..1] }
   @game = Game(@builders.map(name => Text(name)))
+  @turn_began = now
   "A new game! Lash a pole by naming its ends, as in: a0 b1\n{@position()}"
 }
 
-pub fn Site.lash(edit self, name: Name, pole: Pole) -> Text fails Refused {
+pub fn Site.lash(edit self, name: Name, pole: Pole, now: MonotonicTime) -> Text fails Refused {
   edit game = @game else fail no_game_yet()
 
   // Someone who joined after the last game has no seat in it.
@@ -54,7 +61,26 @@ pub fn Site.lash(edit self, name: Name, pole: Pole) -> Text fails Refused {
     fail refused(news.of_refusal(game, refusal))
   }
 
+  @turn_began = now
   "{news.of_move(name, pole, move)}\n{news.of_position(game)}"
+}
+
+// Returns the builder whose turn it is, if `asker` has waited long enough to send them away.
+pub fn Site.staller(self, asker: Name, now: MonotonicTime) -> Name fails Refused {
+  claim if succeeds { now - @turn_began >= command.patience and result != asker }
+
+  game = @game else fail no_game_yet()
+  if game.is_over() { fail refused(news.of_refusal(game, :game_over)) }
+  name = Name(game.builders[game.turn].name)
+  if name == asker { fail refused("It's your own turn.") }
+  time_left = command.patience - (now - @turn_began)
+  if time_left > 0s {
+    fail refused(
+      "Give {name} another {time_left.micros().ceil_div(1_000_000).with_noun("second", "seconds")}."
+    )
+  }
+
+  name
 }
 
 pub fn Site.position(self) -> Text fails Refused { news.of_position(@game else fail no_game_yet()) }

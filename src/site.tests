@@ -4,13 +4,15 @@ import ./helpers { pole_of, poles_of }
 const tower = "a0 a1, b0 a1, b0 b1, a1 b1, a1 a2, b1 a2, b1 b2, a2 b2, a2 a3, b2 a3, b2 b3, a3 b3, "
   + "a3 a4, b3 a4, b3 b4, a4 b4, a4 a5, b4 a5, b4 b5, a5 b5, a5 a6, b5 a6"
 
+fn now() -> MonotonicTime { Clock.monotonic() }
+
 // Starts a game, and returns the site with the news of the last of these poles.
 fn play(names: [Name], poles: Str) -> (Site, Text) {
-  var site = Site(), latest = ""
+  var site = Site(now()), latest = ""
   {
     for name in names { _ = site.join(name) }
-    _ = site.start()
-    for at, pole in poles_of(poles) { latest = site.lash(names[at % names.size], pole) }
+    _ = site.start(now())
+    for at, pole in poles_of(poles) { latest = site.lash(names[at % names.size], pole, now()) }
   } catch refusal {
     panic("refused: {refusal.why}")
   }
@@ -25,11 +27,11 @@ test "fixing the top level ends the game, and the next builder starts the next" 
 
   var site = played
   _ = site.join("cy")
-  expect site.lash(each("ann", "cy"), pole_of("e0 e1")) fails Refused {
+  expect site.lash(each("ann", "cy"), pole_of("e0 e1"), now()) fails Refused {
     why: "The game is over. Type start to play again.",
   }
 
-  started = site.start()
+  started = site.start(now())
   expect started.contains("[C] ann 0") and started.ends_with("It's bob's turn.")
 }
 
@@ -47,6 +49,6 @@ test "a pole that removes no freedom is announced as one" {
 
 test "the winner can leave after the game, and the result stands" {
   var site = play(["ann", "bob"], tower).0
-  expect site.leave("bob") == "bob left."
+  expect site.leave("bob", now()) == "bob left."
   expect site.position().contains("bob wins with 36 points.")
 }

@@ -21,7 +21,7 @@ pub const options: listener.Options = listener.Options {
 unique type Presence { name: Name } cleanup depart(name)
 
 fn depart(name: Name) {
-  shared_state.change(SharedHall, (state, tx) => state.depart(edit tx, name))
+  shared_state.change(SharedHall, (state, tx) => state.depart(edit tx, name, Clock.monotonic()))
 }
 
 pub fn handle_connection(edit connection: listener.Connection) {
@@ -47,7 +47,10 @@ pub fn handle_connection(edit connection: listener.Connection) {
 fn obey(name: Name, line: Str) {
   {
     order = command.parse(line)
-    shared_state.change(SharedHall, (state, tx) => state.obey(edit tx, name, order))
+    shared_state.change(
+      SharedHall,
+      (state, tx) => state.obey(edit tx, name, order, Clock.monotonic()),
+    )
   } catch refusal {
     shared_state.change(SharedHall, (state, tx) => state.tell(edit tx, name, refusal.why))
   }
