@@ -1,3 +1,5 @@
+import ./grid { Pole }
+
 test "an outbox that isn't emptied stops growing, and ends the connection" {
   var state = Hall {}, tx = Tx.for_test()
   expect state.arrive(edit tx, "ann")
@@ -19,4 +21,58 @@ test "a long list of sites is cut short" {
 
   expect state.site_list().starts_with("s10: p10\ns11: p11\n")
   expect state.site_list().ends_with("\ns29: p29\nand 3 more")
+}
+
+type Who = ann | bob | cy | di | ed
+type Where = pagoda | tower
+type Step = join(Where) | leave | start | lash(u8) | board | dismiss | reconnect | dawdle
+
+// The poles between levels 0 and 1, most of which can be played.
+const low_poles: List<Pole> = grid.all_poles.filter(pole => pole.low < 5 and pole.high >= 5)
+
+// As shared_state does, this keeps a change only if it succeeds.
+fn Hall.try_to(edit self, name: Name, order: Command, now: MonotonicTime) {
+  var draft = copy self, tx = Tx.for_test()
+  draft.obey(edit tx, name, order, now) catch _ { return }
+  self = draft
+}
+
+test "whatever players do, each is at just the site that lists them, and no game waits for a ghost" (
+  steps: List<(Who, Step)>,
+) {
+  var state = Hall {}, tx = Tx.for_test(), now = Clock.monotonic()
+  names = Who.all.map(who => Name(who.name))
+  for name in names { expect state.arrive(edit tx, name) }
+  for name in names[..3] { state.try_to(name, :join("pagoda"), now) }
+  state.try_to("ann", :start, now)
+
+  for (who, step) in steps {
+    name = Name(who.name)
+    match step {
+      :join(place) => state.try_to(name, :join(Name(place.name)), now)
+      :leave => state.try_to(name, :leave, now)
+      :start => state.try_to(name, :start, now)
+      :lash(choice) => state.try_to(name, :lash(low_poles[choice % low_poles.size]), now)
+      :board => state.try_to(name, :board, now)
+      :dismiss => state.try_to(name, :dismiss, now)
+      :reconnect => {
+        state.depart(edit tx, name, now)
+        expect state.arrive(edit tx, name)
+      }
+      :dawdle => now += 5m
+    }
+
+    for each in names {
+      listed_at = state.sites.keys_where((_, site) => site.builders.has(each))
+      expect listed_at.size <= 1 and listed_at.first() == state.players.at(each).site
+    }
+
+    for site_name in state.sites.keys() {
+      site = state.sites.at(site_name)
+      expect not site.builders.is_empty()
+      position = site.position() catch _ { continue }
+      expect position.contains("Game over.")
+        or site.builders.any(builder => position.ends_with("It's {builder}'s turn."))
+    }
+  }
 }
