@@ -32,7 +32,7 @@ pub fn new() -> SharedState<Hall> { shared_state.new(Hall {}, Hall.visit_tables)
 pub fn Hall.arrive(edit self, edit tx: Tx, name: Name) -> Bool {
   if @players.has(name) { return false }
   @players.put(name, Player {})
-  @tell(edit tx, name, "Hello, {name}. You can type:\n{command.help}")
+  @tell(edit tx, name, "Hello, {name}. You can type:\n\n{command.help}\n")
   true
 }
 
@@ -74,7 +74,10 @@ fn Hall.site_of(self, name: Name) -> Name fails Refused {
 
 fn Hall.site_list(self) -> Text {
   open = @sites.keys_where((_, site) => site.has_room()).sorted()
-  if open.is_empty() { return "No site has room. Open one, as in: join pagoda" }
+  if open.is_empty() {
+    return "No site is waiting for builders. Open one, as in: join pagoda"
+  }
+
   var lines = open.first_items(max_listed_sites)
     .map(site_name => { "{site_name}: {@sites.at(site_name).builders.join(", ")}" })
 

@@ -88,7 +88,7 @@ test "players gather at a site, which closes when the last one goes" with scenar
     close("ann")
     expect receive("bob") == "ann left.\n"
     expect send("bob", "leave") == "You left pagoda.\n"
-    expect send("cy", "sites") == "No site has room. Open one, as in: join pagoda\n"
+    expect send("cy", "sites") == "No site is waiting for builders. Open one, as in: join pagoda\n"
   })
 }
 
@@ -150,7 +150,7 @@ test "a refused command is explained to its sender alone, and changes nothing" w
 
     sign_in(["cy"])
     expect send("cy", "join pagoda") == "A game is under way at that site.\n"
-    expect send("cy", "sites").starts_with("No site has room.")
+    expect send("cy", "sites").starts_with("No site is waiting for builders.")
     _ = send("cy", "join tower")
     expect send("cy", "start") == "A game needs 2 to 4 builders.\n"
     expect send("cy", "a0 a1\nboard") == "There's no game yet. Type start to play.\n".repeat(2)

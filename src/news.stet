@@ -9,9 +9,9 @@ pub const rules = """
   You capture every joint that your pole fixes to the ground, however far away,
   and each scores its level. So try not to leave anything one pole from fixed.
 
-  A pole needs one end on the scaffold or the ground, and one end that isn't fixed.
-  It can reach one level above the highest fixed joint. The game ends when a joint
-  on level {top_level} is fixed, and the highest score wins.
+  A pole has to touch the scaffold or the ground, and can't join two fixed
+  joints. It can reach one level above the highest fixed joint. The game ends
+  when a joint on level {top_level} is fixed, and the highest score wins.
 
   {picture.key}
   """
