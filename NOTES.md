@@ -19,3 +19,18 @@ The spec gives no board, no ending and no protocol. These are the choices that s
 5. My score is the sum of the heights of the joints that I captured.
 6. Nobody plays out of turn, and a move that's refused changes nothing.
 7. A builder who leaves or stalls can't hold up everyone else's game.
+
+## Other rules that a player would notice
+- A name, of a player or a site, is 1 to 16 ASCII letters or digits, and case is ignored. A player's
+  name is free again when they disconnect.
+- Any builder at a site may start its game. Nobody can join or watch while it's under way.
+- Builders play in the order that they joined, and the first move passes on with each new game.
+- A builder who leaves or disconnects can't come back to that game. They keep their joints, but
+  can't win. If only one builder is left, that one wins whatever the score.
+- Builders who share the best score tie.
+- There's no passing, and no limit on a turn. But once a turn has taken five minutes, any other
+  builder at the site may `dismiss` the staller, which counts as leaving.
+- "Freedom left" counts the whole grid: 60 at first, two for each joint above the ground.
+- `sites` shows the first 20 sites that can be joined, by name.
+- A connection is closed after an hour without a line (a blank one will do), after a line of more
+  than 256 bytes, or when more than 64 KB of news is waiting for it.
