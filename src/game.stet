@@ -70,7 +70,7 @@ pub fn Game.lash(edit self, seat: Seat, pole: Pole) -> Move fails Refusal {
       }
   }
 
-  // A pole that removes no freedom captures nothing.
+  // A pole that removes no freedom captures nothing. This rests on a check in `with_pole`.
   claim if @scaffold.freedom() >= (old @scaffold).freedom() { @owners == old @owners }
 
   // Nobody gets two turns in a row.
@@ -98,6 +98,8 @@ pub fn Game.lash(edit self, seat: Seat, pole: Pole) -> Move fails Refusal {
 pub fn Game.leave(edit self, seat: Seat) {
   require seat < @builders.size
   claim @owners == old @owners
+  claim @builders[seat].has_left
+  claim if seat != old @turn { @turn == old @turn }
 
   @builders[seat].has_left = true
   if seat == @turn { @turn = next_seat(@builders, @turn) }

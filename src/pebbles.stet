@@ -66,6 +66,8 @@ fn Pebbles.free_one(edit self, joint: Joint, edit is_seen: [Bool; joint_count]) 
     far_end = @covered[joint][at]
     if is_seen[far_end] { continue }
     is_seen[far_end] = true
+
+    // allow(may-not-terminate): each call marks another joint as seen, so they run out.
     if @free_at(far_end) > 0 or @free_one(far_end, edit is_seen) {
       _ = @covered[joint].swap_remove(at)
       @covered[far_end].push(joint)
