@@ -1,6 +1,10 @@
 import ./game { Game }
 import ./grid { Joint, Pole }
 
+// A narrow tower, in which every second pole captures a joint.
+pub const tower = "a0 a1, b0 a1, b0 b1, a1 b1, a1 a2, b1 a2, b1 b2, a2 b2, a2 a3, b2 a3, b2 b3, "
+  + "a3 b3, a3 a4, b3 a4, b3 b4, a4 b4, a4 a5, b4 a5, b4 b5, a5 b5, a5 a6, b5 a6"
+
 pub fn pole_of(ends: Str) -> Pole {
   [a, b] = ends.words().filter_map(word => grid.parse_joint(word)) else panic("bad joints")
   grid.pole_between(a, b) else panic("bad pole")

@@ -2,6 +2,7 @@
 // race can be repeated.
 import tasks
 import server/scenarios { checkpoint, close, send_sigterm, wait, write_bytes }
+import ./helpers { tower }
 
 const welcome = "Welcome to Lash It Rigid. What's your name?\n"
 
@@ -217,5 +218,111 @@ test "two builders who dismiss at once send away only the staller" with scenario
     _ = simulate(only: [], () => tasks.map(askers, name => send(name, "dismiss")))
     news = receive("bob")
     expect news.count("dismissed") == 1 and news.ends_with("It's bob's turn.\n")
+  })
+}
+
+fn rejoin(name: Str) -> Text {
+  expect send(name, "leave").ends_with("You left pagoda.\n")
+  send(name, "join pagoda")
+}
+
+// Starts a game, and checks that it's lettered in this order and that the first builder opens it.
+fn expect_start(connection: Str, order: [Str]) {
+  _ = receive(connection)
+  started = send(connection, "start")
+  for seat, name in order {
+    expect started.contains("[{"ABCD"[seat..seat + 1]}] {name} 0\n")
+  }
+
+  expect started.count("[") == order.size
+  expect started.ends_with("\nIt's {order[0]}'s turn.\n")
+}
+
+fn play_to_the_top(order: [Str]) {
+  for turn, pole in tower.split(',').list() { _ = send(order[turn % order.size], pole) }
+  expect send(order[0], "board").contains("Game over.")
+}
+
+test "an opener who gives up and joins again doesn't open the rematch" with scenarios {
+  with_server(() => {
+    _ = start_game("pagoda", ["ann", "bob"])
+    _ = send("ann", "a0 a1")
+    _ = rejoin("ann")
+    expect_start("ann", ["bob", "ann"])
+    _ = rejoin("bob")
+    expect_start("bob", ["ann", "bob"])
+  })
+}
+
+test "a builder who gives up and joins again can open the rematch" with scenarios {
+  with_server(() => {
+    _ = start_game("pagoda", ["ann", "bob"])
+    _ = rejoin("bob")
+    expect_start("bob", ["bob", "ann"])
+  })
+}
+
+test "the last opener is known by name after disconnecting" with scenarios {
+  with_server(() => {
+    _ = start_game("pagoda", ["ann", "bob"])
+    close("ann")
+    expect receive("bob").starts_with("ann left.")
+    expect send("again", "ANN\njoin pagoda").contains("Builders here: bob, ann.")
+    expect_start("again", ["bob", "ann"])
+  })
+}
+
+test "when the opener goes home, the next builder opens, and so on in turn" with scenarios {
+  with_server(() => {
+    _ = start_game("pagoda", ["ann", "bob", "cy"])
+    _ = send("ann", "leave")
+    play_to_the_top(["bob", "cy"])
+    expect_start("cy", ["bob", "cy"])
+    play_to_the_top(["bob", "cy"])
+    expect_start("cy", ["cy", "bob"])
+  })
+}
+
+test "neither a refused start nor a newcomer takes a builder's go at opening" with scenarios {
+  with_server(() => {
+    _ = start_game("pagoda", ["ann", "bob"])
+    _ = send("ann", "leave")
+    _ = receive("bob")
+    expect send("bob", "start") == "A game needs 2 to 4 builders.\n"
+    sign_in(["dee"])
+    _ = send("dee", "join pagoda")
+    expect_start("dee", ["bob", "dee"])
+  })
+}
+
+test "an opener who was dismissed joins again at the back" with scenarios {
+  with_server(() => {
+    _ = start_game("pagoda", ["ann", "bob", "cy"])
+    wait(5m)
+    expect send("bob", "dismiss").starts_with("bob dismissed ann")
+    _ = send("cy", "leave")
+    expect receive("bob").contains("bob wins")
+    _ = send("ann", "join pagoda")
+    _ = send("cy", "join pagoda")
+    expect_start("ann", ["bob", "ann", "cy"])
+  })
+}
+
+test "the last opener goes to the back even after everyone has joined again" with scenarios {
+  with_server(() => {
+    _ = start_game("pagoda", ["ann", "bob"])
+    _ = rejoin("ann")
+    expect rejoin("bob").contains("Builders here: ann, bob.")
+    expect_start("bob", ["bob", "ann"])
+  })
+}
+
+test "a site that has closed forgets who opened" with scenarios {
+  with_server(() => {
+    names: List<Str> = ["ann", "bob"]
+    _ = start_game("pagoda", names)
+    for name in names { _ = send(name, "leave") }
+    for name in names { _ = send(name, "join pagoda") }
+    expect_start("ann", names)
   })
 }

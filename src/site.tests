@@ -1,8 +1,4 @@
-import ./helpers { pole_of, poles_of }
-
-// A narrow tower, in which every second pole captures a joint.
-const tower = "a0 a1, b0 a1, b0 b1, a1 b1, a1 a2, b1 a2, b1 b2, a2 b2, a2 a3, b2 a3, b2 b3, a3 b3, "
-  + "a3 a4, b3 a4, b3 b4, a4 b4, a4 a5, b4 a5, b4 b5, a5 b5, a5 a6, b5 a6"
+import ./helpers { pole_of, poles_of, tower }
 
 fn now() -> MonotonicTime { Clock.monotonic() }
 
