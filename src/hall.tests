@@ -1,4 +1,5 @@
 import ./grid { Pole }
+import ./helpers { poles_of, tower }
 
 test "an outbox that isn't emptied stops growing, and ends the connection" {
   var state = Hall {}, tx = Tx.for_test()
@@ -73,6 +74,83 @@ test "whatever players do, each is at just the site that lists them, and no game
       position = site.position() catch _ { continue }
       expect position.contains("Game over.")
         or site.builders.any(builder => position.ends_with("It's {builder}'s turn."))
+    }
+  }
+}
+
+type Visit = join | leave | reconnect | rejoin | start | dismiss | finish
+type Visits = List<(Who, Visit)> where it.size <= 40
+
+// A plain model of one site. No pole is lashed until `finish`, so the front builder has the turn.
+type Line { names: List<Name> = [], opener: Name? = none, is_playing: Bool = false }
+
+fn Line.join(edit self, name: Name) {
+  if not @is_playing and @names.size < 4 { @names.push_unique(name) }
+}
+
+fn Line.leave(edit self, name: Name) {
+  @names.retain(other => other != name)
+  if @names.size < 2 { @is_playing = false }
+  if @names.is_empty() { @opener = none }
+}
+
+fn Line.start(edit self, starter: Name) {
+  if @is_playing or @names.size < 2 or not @names.has(starter) { return }
+  if @names[0] == @opener { @names.push(@names.remove(0)) }
+  @opener = @names[0]
+  @is_playing = true
+}
+
+test "however builders come and go, each game is played in the order of the line" (visits: Visits) {
+  var state = Hall {}, tx = Tx.for_test(), now = Clock.monotonic(), line = Line {}
+  for who in Who.all { expect state.arrive(edit tx, Name(who.name)) }
+  first_game: List<(Who, Visit)> = [(:ann, :join), (:bob, :join), (:cy, :join), (:ann, :start)]
+
+  for (who, visit) in first_game + visits {
+    name = Name(who.name)
+    match visit {
+      :join => {
+        state.try_to(name, :join("pagoda"), now)
+        line.join(name)
+      }
+      :leave => {
+        state.try_to(name, :leave, now)
+        line.leave(name)
+      }
+      :reconnect => {
+        state.depart(edit tx, name, now)
+        expect state.arrive(edit tx, name)
+        line.leave(name)
+      }
+      :rejoin => {
+        state.try_to(name, :leave, now)
+        state.try_to(name, :join("pagoda"), now)
+        line.leave(name)
+        line.join(name)
+      }
+      :start => {
+        state.try_to(name, :start, now)
+        line.start(name)
+      }
+      :dismiss => {
+        now += 5m
+        state.try_to(name, :dismiss, now)
+        if line.is_playing and line.names[1..].has(name) { line.leave(line.names[0]) }
+      }
+      :finish => if line.is_playing {
+        for turn, pole in poles_of(tower) {
+          state.obey(edit tx, line.names[turn % line.names.size], :lash(pole), now)
+        }
+
+        line.is_playing = false
+      }
+    }
+
+    expect state.sites.has("pagoda") == not line.names.is_empty()
+    site = state.sites.get("pagoda") else continue
+    expect site.builders == line.names
+    if line.is_playing {
+      expect site.position().ends_with("It's {line.names[0]}'s turn.")
     }
   }
 }

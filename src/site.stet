@@ -11,15 +11,32 @@ pub type Site {
   game: Game? = none,
   turn_began: MonotonicTime,
 }
-  claim @builders.size <= max_builders
+  claim @builders.size <= max_builders and @builders.all_distinct(name => name)
+
+  // Only a new game changes who opened last.
+  claim every method except [start] { @last_opener() == (old self).last_opener() }
+
+  // Whatever the others do, the builder who is due to open stays so until they open or leave.
+  claim every method {
+    if (old self).due_to_open() is some(due) and @builders.has(due) {
+      @due_to_open() == due or @last_opener() == due
+    }
+  }
 
 pub fn Site.new(now: MonotonicTime) -> Site { Site { turn_began: now } }
 
 fn Site.is_playing(self) -> Bool { @game is some(game) and not game.is_over() }
 
+fn Site.last_opener(self) -> Str? { (try @game).builders[0].name }
+
+// Returns the builder nearest the front who didn't open the last game.
+spec fn Site.due_to_open(self) -> Name? { @builders.first_where(name => name != @last_opener()) }
+
 pub fn Site.has_room(self) -> Bool { @builders.size < max_builders and not @is_playing() }
 
 pub fn Site.join(edit self, name: Name) -> Text fails Refused {
+  require not @builders.has(name)
+
   if @is_playing() { fail refused("A game is under way at that site.") }
   if not @has_room() { fail refused("That site is full.") }
   @builders.push(name)
@@ -40,6 +57,18 @@ pub fn Site.leave(edit self, name: Name, now: MonotonicTime) -> Text {
 }
 
 pub fn Site.start(edit self, now: MonotonicTime) -> Text fails Refused {
+  claim succeeds == (not (old self).is_playing() and (old @builders).size >= min_builders)
+  claim if fails { identical(self, old self) }
+
+  // Nobody opens two games in a row, and nobody is passed over.
+  claim if succeeds { @last_opener() != (old self).last_opener() }
+  claim if succeeds { @last_opener() == (old self).due_to_open() }
+
+  // The game is played in the order that the builders now stand in.
+  claim if succeeds {
+    @game is some(game) and game.turn == 0 and game.builders.map(each => each.name) == @builders
+  }
+
   if @is_playing() { fail refused("The game has already started.") }
   if @builders.size < min_builders {
     fail refused("A game needs {min_builders} to {max_builders} builders.")
