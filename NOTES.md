@@ -19,12 +19,20 @@ The spec gives no board, no ending and no protocol. These are the choices that s
 5. My score is the sum of the heights of the joints that I captured.
 6. Nobody plays out of turn, and a move that's refused changes nothing.
 7. A builder who leaves or stalls can't hold up everyone else's game.
+8. Nobody opens two games in a row at a site that has stayed open.
+9. When another builder leaves, or leaves and comes back, it never costs me my go at opening.
 
 ## Other rules that a player would notice
 - A name, of a player or a site, is 1 to 16 ASCII letters or digits, and case is ignored. A player's
   name is free again when they disconnect.
 - Any builder at a site may start its game. Nobody can join or watch while it's under way.
-- Builders play in the order that they joined, and the first move passes on with each new game.
+- The builders at a site stand in the order that "Builders here" shows. Whoever joins, or joins
+  again, goes to the back.
+- When a game starts, the builder at the front goes to the back if they opened that site's last
+  game. The game is played in that order, lettered from A. It makes no difference how the last game
+  ended or who types `start`, and a refused `start` changes nothing.
+- The last opener is known by name, also after disconnecting. A site that everyone has left
+  remembers nothing.
 - A builder who leaves or disconnects can't come back to that game. They keep their joints, but
   can't win. If only one builder is left, that one wins whatever the score.
 - Builders who share the best score tie.

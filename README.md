@@ -18,6 +18,7 @@ are no passwords, and nothing is saved.
   level above the highest fixed joint, so the scaffold rises as it stiffens.
 - You capture every joint that your pole fixes to the ground, and each scores its level.
 - The game ends when a joint on level 6 is fixed, and the highest score wins.
+- Type `start` to play again. The first move passes on with each game at a site.
 
 This is the position after `a0 a1`, `b0 a1`, `a1 b2`, `b2 c2`, `c2 d2`, `d2 e1`, `b2 c1`, `c1 c2`,
 `c1 d2`, `c0 c1` and `e0 e1`. Thin poles and `( )` joints sway, and `#` poles are fixed.
@@ -44,6 +45,9 @@ Then one brace, `d0 c1`, holds all of it still:
   that's refused changes nothing. Deciding whether a pole fits or a game is over, and finding a
   player's seat, are only tested.
 - The turn is never with a builder who has left, while any builder remains.
+- Nobody opens two games in a row at a site. Each is opened by the builder nearest the front who
+  didn't open the last, and others who join or leave can't take that go away. The order of those
+  behind, and that a site is kept until its last builder goes, are only tested.
 
 **Checked on every move:** a pole that removes no freedom fixes nothing, and so captures nothing,
 and no pole loosens a fixed joint. If either failed, the move would be dropped and its sender

@@ -326,3 +326,14 @@ test "a site that has closed forgets who opened" with scenarios {
     expect_start("ann", names)
   })
 }
+
+test "builders who start a rematch at once pass the first move on just once" with scenarios {
+  with_server(() => {
+    names: List<Str> = ["ann", "bob", "cy"]
+    _ = start_game("pagoda", names)
+    play_to_the_top(names)
+    replies = simulate(only: [], () => tasks.map(names, name => send(name, "start")))
+    expect replies.count(reply => reply.contains("The game has already started.")) == 2
+    expect send("ann", "board").ends_with("It's bob's turn.\n")
+  })
+}

@@ -74,8 +74,8 @@ pub fn Site.start(edit self, now: MonotonicTime) -> Text fails Refused {
     fail refused("A game needs {min_builders} to {max_builders} builders.")
   }
 
-  // The first move passes to the next builder with each game.
-  if @game is not none { @builders = @builders[1..] + @builders[..1] }
+  // The last opener may have left, or joined again further back, and then the front is already due.
+  if @builders[0] == @last_opener() { @builders = @builders[1..] + @builders[..1] }
   @game = Game(@builders.map(name => Text(name)))
   @turn_began = now
   "A new game! Lash a pole by naming its ends, as in: a0 b1\n{@position()}"

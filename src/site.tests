@@ -48,3 +48,11 @@ test "the winner can leave after the game, and the result stands" {
   expect site.leave("bob", now()) == "bob left."
   expect site.position().contains("bob wins with 36 points.")
 }
+
+test "the next builder still opens if the opener leaves after the game and another joins" {
+  var site = play(["ann", "bob", "cy"], tower).0
+  _ = site.leave("ann", now())
+  _ = site.join("ed")
+  expect site.start(now()).ends_with("It's bob's turn.")
+  expect site.builders == ["bob", "cy", "ed"]
+}
