@@ -1,15 +1,10 @@
 # Notes
 
 ## Open questions about the spec
-The spec gives no board, no ending and no protocol. These are the choices that shape the game most.
-- **How does the scaffold rise?** A pole may reach one level above the highest fixed joint. With the
-  whole height open from the start, careful players built for fifty turns without a capture, and
-  then one pole took nearly every point.
-- **May a useless pole be played?** Yes, unless both of its ends are already fixed. Those poles
-  would only be a long supply of passes.
-- **When does a game end?** When a joint on the top level is fixed.
-- **Do exact angles ever count?** No. A joint that's lashed to two fixed joints is fixed even if
-  the three are drawn in a straight line.
+- **Should the last opener keep a place that they rejoined at?** Say that ann opened and joined
+  again, and the builders stand as bob, ann, cy. If bob leaves and comes back, ann is at the front,
+  so the next game's order is cy, bob, ann, and she opens one game later than she would have. This
+  isn't counted as costing her a go under rule 9, since she has just had one.
 
 ## Rules that must always hold
 1. A joint is captured once, by the move that first fixes it to the ground.
@@ -23,6 +18,11 @@ The spec gives no board, no ending and no protocol. These are the choices that s
 9. When another builder leaves, or leaves and comes back, it never costs me my go at opening.
 
 ## Other rules that a player would notice
+- The scaffold rises as it stiffens: a pole may reach one level above the highest fixed joint.
+- A useless pole may be played, unless both of its ends are already fixed.
+- A game ends when a joint on the top level is fixed.
+- Exact angles never count. A joint that's lashed to two fixed joints is fixed even if the three are
+  drawn in a straight line.
 - A name, of a player or a site, is 1 to 16 ASCII letters or digits, and case is ignored. A player's
   name is free again when they disconnect.
 - Any builder at a site may start its game. Nobody can join or watch while it's under way.
