@@ -34,6 +34,7 @@ spec fn Site.due_to_open(self) -> Name? { @builders.first_where(name => name != 
 
 pub fn Site.has_room(self) -> Bool { @builders.size < max_builders and not @is_playing() }
 
+// allow(slow-guard): a site has at most four builders, and the news lists them all anyway.
 pub fn Site.join(edit self, name: Name) -> Text fails Refused {
   require not @builders.has(name)
 
