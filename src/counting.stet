@@ -3,6 +3,8 @@
 // Each joint in a group can move two ways, and a bar inside the group takes one of those away,
 // unless the bars before it already held its ends together. A group that has only three ways left
 // is a rigid body.
+part proofs/counting
+
 import ./grid { Joint, joint_count }
 
 // A pole, or a piece of the ground.

@@ -70,7 +70,7 @@ pub fn Game.lash(edit self, seat: Seat, pole: Pole) -> Move fails Refusal {
       }
   }
 
-  // A pole that removes no freedom captures nothing. This rests on a check in `with_pole`.
+  // A pole that removes no freedom captures nothing.
   claim if @scaffold.freedom() >= (old @scaffold).freedom() { @owners == old @owners }
 
   // Nobody gets two turns in a row.

@@ -36,12 +36,14 @@ pub spec fn is_grounded(counted: [Bar], joint: Joint) -> Bool {
       and holds_together(counted, Bar { a: 1, b: joint }))
 }
 
+// Whether these are just the answers that Laman's count gives.
+pub spec fn is_counted(stiffness: Stiffness, counted: [Bar]) -> Bool {
+  stiffness.freedom == 2 * joint_count - 3 - counted.size
+    and every joint: Joint { stiffness.is_fixed[joint] == is_grounded(counted, joint) }
+}
+
 pub fn stiffness_of(poles: [Pole]) -> Stiffness {
-  // The pebbles give just the answers that Laman's count does.
-  claim result.freedom == 2 * joint_count - 3 - counted_with(poles).size
-  claim every joint: Joint {
-    result.is_fixed[joint] == is_grounded(counted_with(poles), joint)
-  }
+  claim is_counted(result, counted_with(poles))
 
   var pebbles = Pebbles {}
   for at, bar in ground {

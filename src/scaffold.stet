@@ -1,4 +1,6 @@
 // The poles that have been lashed, what they hold still, and where another may go.
+part proofs/scaffold
+
 import ./grid { Joint, Level, Pole, level_of, top_level }
 import ./pebbles { Stiffness }
 
@@ -6,6 +8,7 @@ import ./pebbles { Stiffness }
 // order of play can't leave a trace. That takes well under a millisecond.
 pub type Scaffold { pub readonly poles: Set<Pole>, pub readonly stiffness: Stiffness }
   claim @stiffness == pebbles.stiffness_of(in_grid_order(@poles))
+  claim pebbles.is_counted(@stiffness, counted_in(grid.all_poles, @poles))
 
 fn in_grid_order(poles: Set<Pole>) -> List<Pole> { grid.all_poles.filter(pole => poles.has(pole)) }
 
@@ -56,6 +59,9 @@ pub fn Scaffold.misfit(self, pole: Pole) -> Misfit? {
 
 pub fn Scaffold.with_pole(self, pole: Pole) -> Scaffold {
   claim every each: Pole { result.poles.has(each) == (each == pole or @poles.has(each)) }
+  claim @freedom() - 1 <= result.freedom() <= @freedom()
+
+  // No pole loosens a joint, and one that removes no freedom fixes none.
   claim every joint: Joint {
     if @is_fixed(joint) { result.is_fixed(joint) }
   }
@@ -65,16 +71,6 @@ pub fn Scaffold.with_pole(self, pole: Pole) -> Scaffold {
   var poles = copy @poles
   poles.add(pole)
   grown = Scaffold(poles)
-
-  // Both of these follow from the theory of the pebble game, which isn't proved here. Captures
-  // depend on them, so they're checked.
-  for joint in 0..grid.joint_count {
-    if @is_fixed(joint) and not grown.is_fixed(joint) { panic("a pole loosened a joint") }
-  }
-
-  if grown.freedom() >= @freedom() and grown.stiffness.is_fixed != @stiffness.is_fixed {
-    panic("a pole fixed a joint without removing a freedom")
-  }
-
+  proof a_pole_only_stiffens(self, grown, pole)
   grown
 }
