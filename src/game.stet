@@ -1,5 +1,5 @@
 // One game: whose turn it is, who has captured what, and who has won.
-import ./grid { Joint, Pole, joint_count, level_of }
+import ./grid { Joint, Pole, joint_count, level_of, top_level }
 import ./scaffold { Misfit, Scaffold }
 
 pub const min_builders = 2
@@ -41,8 +41,19 @@ pub fn Game.new(names: [Text]) -> Game {
   Game { builders: names.map(name => Builder { name }) }
 }
 
+// A game goes on while the top level sways and two builders are present.
 pub fn Game.is_over(self) -> Bool {
+  claim result == (@scaffold.has_fixed_level(top_level) or not has_rivals(@builders))
+
   @scaffold.is_topped_out() or @builders.count(builder => not builder.has_left) < min_builders
+}
+
+pub spec fn has_rivals(builders: [Builder]) -> Bool {
+  any later in 0..builders.size {
+    any earlier in 0..later {
+      not builders[earlier].has_left and not builders[later].has_left
+    }
+  }
 }
 
 pub fn Game.score(self, seat: Seat) -> Int {
@@ -55,8 +66,7 @@ pub type Refusal = game_over | not_your_turn | misfit(Misfit)
 pub data Move { removed_freedom: Bool, captured: List<Joint> }
 
 pub fn Game.lash(edit self, seat: Seat, pole: Pole) -> Move fails Refusal {
-  claim succeeds
-    == (not (old self).is_over() and seat == old @turn and (old @scaffold).misfit(pole) is none)
+  claim succeeds == (not (old self).is_over() and seat == old @turn and (old @scaffold).fits(pole))
   claim if fails { identical(self, old self) }
   claim if succeeds { @scaffold == (old @scaffold).with_pole(pole) }
 
@@ -73,8 +83,9 @@ pub fn Game.lash(edit self, seat: Seat, pole: Pole) -> Move fails Refusal {
   // A pole that removes no freedom captures nothing.
   claim if @scaffold.freedom() >= (old @scaffold).freedom() { @owners == old @owners }
 
-  // Nobody gets two turns in a row.
-  claim if succeeds { @turn != seat }
+  // The turn goes to the next builder who is present, so nobody gets two in a row.
+  claim if succeeds { @turn != seat and is_next(@builders, seat, @turn) }
+  claim @builders == old @builders
 
   if @is_over() { fail :game_over }
   if seat != @turn { fail :not_your_turn }
@@ -97,17 +108,36 @@ pub fn Game.lash(edit self, seat: Seat, pole: Pole) -> Move fails Refusal {
 // The builder keeps their joints, but has no more turns and can't win.
 pub fn Game.leave(edit self, seat: Seat) {
   require seat < @builders.size
-  claim @owners == old @owners
-  claim @builders[seat].has_left
-  claim if seat != old @turn { @turn == old @turn }
+  claim @owners == old @owners and identical(@scaffold, old @scaffold)
+  claim @builders == (old @builders).with_item_at(seat, Builder {
+    name: (old @builders)[seat].name,
+    has_left: true,
+  })
+
+  claim if seat == old @turn { is_next(@builders, seat, @turn) } else { @turn == old @turn }
 
   @builders[seat].has_left = true
   if seat == @turn { @turn = next_seat(@builders, @turn) }
 }
 
+// How many seats are passed over in going round from one to another.
+spec fn seats_between(count: Int, from: Int, to: Int) -> Int {
+  if to > from { to - from - 1 } else { to + count - from - 1 }
+}
+
+// Whether `next` is the first builder after `seat` who is present, if any is.
+pub spec fn is_next(builders: [Builder], seat: Seat, next: Seat) -> Bool {
+  next < builders.size and every other, builder in builders {
+    builder.has_left
+      or (not builders[next].has_left
+        and seats_between(builders.size, seat, next) <= seats_between(builders.size, seat, other))
+  }
+}
+
 // Returns the next builder who hasn't left, or `seat` if there's no other.
 fn next_seat(builders: [Builder], seat: Seat) -> Seat {
   require seat < builders.size <= max_builders
+  claim is_next(builders, seat, result)
 
   for later in seat + 1..builders.size {
     if not builders[later].has_left { return later }
@@ -122,8 +152,18 @@ fn next_seat(builders: [Builder], seat: Seat) -> Seat {
 
 pub fn Game.seats(self) -> List<Seat> { List.filled_by(@builders.size, at => Seat(at)) }
 
+pub spec fn Game.is_present(self, seat: Seat) -> Bool {
+  seat < @builders.size and not @builders[seat].has_left
+}
+
 // Returns the builders with the best score, among those who haven't left.
 pub fn Game.leaders(self) -> List<Seat> {
+  claim every seat: Seat {
+    result.has(seat)
+      == (@is_present(seat)
+        and every other: Seat { not @is_present(other) or @score(other) <= @score(seat) })
+  }
+
   present = @seats().filter(seat => not @builders[seat].has_left)
   present.filter(seat => present.all(other => @score(other) <= @score(seat)))
 }

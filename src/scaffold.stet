@@ -37,19 +37,45 @@ pub fn Scaffold.has_joint(self, joint: Joint) -> Bool {
   level_of(joint) == 0 or @poles.any(pole => pole.low == joint or pole.high == joint)
 }
 
+// Whether a joint at this level or above is fixed.
+pub spec fn Scaffold.has_fixed_level(self, level: Int) -> Bool {
+  any joint: Joint { @is_fixed(joint) and joint / grid.column_count >= level }
+}
+
 fn Scaffold.highest_fixed_level(self) -> Level {
+  claim @has_fixed_level(result) and not @has_fixed_level(result + 1)
+
   level_of(grid.all_joints.last_where(joint => @is_fixed(joint)) else panic("the ground is fixed"))
 }
 
 // The highest level that a pole can go to.
 pub fn Scaffold.reach(self) -> Level { min(@highest_fixed_level() + 1, top_level) }
 
-pub fn Scaffold.is_topped_out(self) -> Bool { @highest_fixed_level() == top_level }
+pub fn Scaffold.is_topped_out(self) -> Bool {
+  claim result == @has_fixed_level(top_level)
+
+  @highest_fixed_level() == top_level
+}
 
 pub type Misfit = already_there | out_of_reach | in_midair | both_ends_fixed
 
+// A pole has to be new, reach at most one level above a fixed joint, have an end that sways, and
+// touch the ground or another pole.
+pub spec fn Scaffold.fits(self, pole: Pole) -> Bool {
+  opaque
+  ends = [pole.low, pole.high]
+  not @poles.has(pole)
+    and (every end in ends { @has_fixed_level(level_of(end) - 1) })
+    and (any end in ends { not @is_fixed(end) })
+    and any end in ends {
+      level_of(end) == 0 or any other in @poles { end == other.low or end == other.high }
+    }
+}
+
 // Says why a pole can't be added, or returns none if it can.
 pub fn Scaffold.misfit(self, pole: Pole) -> Misfit? {
+  claim (result is none) == @fits(pole)
+
   if @poles.has(pole) { return :already_there }
   if level_of(pole.high) > @reach() { return :out_of_reach }
   if not @has_joint(pole.low) and not @has_joint(pole.high) { return :in_midair }
