@@ -1,4 +1,6 @@
 // One game: whose turn it is, who has captured what, and who has won.
+part proofs/game
+
 import ./grid { Joint, Pole, joint_count, level_of, top_level }
 import ./scaffold { Misfit, Scaffold }
 
@@ -10,10 +12,12 @@ pub type Seat = Int where 0 <= it < max_builders
 
 pub data Builder { name: Text, has_left: Bool = false }
 
+const bare_ground: Scaffold = Scaffold()
+
 pub type Game {
   pub readonly builders: List<Builder>,
   pub readonly turn: Seat = 0,
-  pub readonly scaffold: Scaffold = Scaffold(),
+  pub readonly scaffold: Scaffold = bare_ground,
   pub readonly owners: [Seat?; joint_count] = [none; joint_count],
 }
   claim min_builders <= @builders.size <= max_builders and @turn < @builders.size
@@ -23,9 +27,13 @@ pub type Game {
     every builder in @builders { builder.has_left }
   }
 
-  // Nobody owns a joint that sways.
+  // The joints that have an owner are just those that are fixed above the ground.
   claim every joint: Joint {
-    if @owners[joint] is not none { @scaffold.is_fixed(joint) }
+    (@owners[joint] is not none) == (@scaffold.is_fixed(joint) and level_of(joint) > 0)
+  }
+
+  claim every joint: Joint {
+    if @owners[joint] is some(owner) { owner < @builders.size }
   }
 
   // A captured joint never changes hands.
@@ -37,6 +45,8 @@ pub type Game {
 
 pub fn Game.new(names: [Text]) -> Game {
   require min_builders <= names.size <= max_builders
+  claim result.builders == names.map(name => Builder { name }) and result.turn == 0
+  claim result.scaffold.poles.is_empty() and every joint: Joint { result.owners[joint] is none }
 
   Game { builders: names.map(name => Builder { name }) }
 }
@@ -56,7 +66,15 @@ pub spec fn has_rivals(builders: [Builder]) -> Bool {
   }
 }
 
+pub spec fn Game.joints_of(self, seat: Seat) -> [Joint] {
+  grid.all_joints.filter(joint => @owners[joint] == seat)
+}
+
+pub spec fn height_of(joints: [Joint]) -> Int { joints.sum(joint => joint / grid.column_count) }
+
 pub fn Game.score(self, seat: Seat) -> Int {
+  claim result == height_of(@joints_of(seat))
+
   grid.all_joints.sum(joint => if @owners[joint] == seat { level_of(joint) } else { 0 })
 }
 
@@ -64,6 +82,23 @@ pub type Refusal = game_over | not_your_turn | misfit(Misfit)
 
 // What a pole did.
 pub data Move { removed_freedom: Bool, captured: List<Joint> }
+
+pub fn Move.points(self) -> Int {
+  claim result == height_of(@captured)
+
+  @captured.sum(joint => level_of(joint))
+}
+
+// Whether this tells all that the builder in `seat` gained, and nothing else.
+pub spec fn Move.tells(self, before: Game, after: Game, seat: Seat) -> Bool {
+  @removed_freedom == (after.scaffold.freedom() < before.scaffold.freedom())
+    and @captured == grid.all_joints.filter(joint => after.owners[joint] != before.owners[joint])
+    and (every joint in @captured { after.owners[joint] == seat })
+    and (@removed_freedom or @captured.is_empty())
+    and every each: Seat {
+      after.score(each) == before.score(each) + if each == seat { height_of(@captured) } else { 0 }
+    }
+}
 
 pub fn Game.lash(edit self, seat: Seat, pole: Pole) -> Move fails Refusal {
   claim succeeds == (not (old self).is_over() and seat == old @turn and (old @scaffold).fits(pole))
@@ -83,6 +118,8 @@ pub fn Game.lash(edit self, seat: Seat, pole: Pole) -> Move fails Refusal {
   // A pole that removes no freedom captures nothing.
   claim if @scaffold.freedom() >= (old @scaffold).freedom() { @owners == old @owners }
 
+  claim if succeeds { result.tells(old self, self, seat) }
+
   // The turn goes to the next builder who is present, so nobody gets two in a row.
   claim if succeeds { @turn != seat and is_next(@builders, seat, @turn) }
   claim @builders == old @builders
@@ -93,7 +130,10 @@ pub fn Game.lash(edit self, seat: Seat, pole: Pole) -> Move fails Refusal {
 
   grown = @scaffold.with_pole(pole)
   var move = Move { removed_freedom: grown.freedom() < @scaffold.freedom(), captured: [] }
-  for joint in 0..joint_count {
+  for at, joint in grid.all_joints {
+    invariant move.captured
+      == grid.all_joints[..at].filter(each => grown.is_fixed(each) and not @scaffold.is_fixed(each))
+
     if grown.is_fixed(joint) and not @scaffold.is_fixed(joint) {
       @owners[joint] = seat
       move.captured.push(joint)
@@ -102,6 +142,19 @@ pub fn Game.lash(edit self, seat: Seat, pole: Pole) -> Move fails Refusal {
 
   @scaffold = grown
   @turn = next_seat(@builders, @turn)
+  proof filter_same(
+    grid.all_joints,
+    joint => @scaffold.is_fixed(joint) and not (old @scaffold).is_fixed(joint),
+    joint => @owners[joint] != (old @owners)[joint],
+  )
+  prove every each: Seat {
+    height_of(@joints_of(each))
+      == height_of((old self).joints_of(each))
+        + if each == seat { height_of(move.captured) } else { 0 }
+  } by {
+    heights_add_up(grid.all_joints, old @owners, @owners, seat, each)
+  }
+
   move
 }
 

@@ -1,6 +1,6 @@
 // The words that tell builders about their game.
 import ./game { Game, Move, Refusal, Seat }
-import ./grid { Pole, level_of, top_level }
+import ./grid { Pole, top_level }
 import ./picture
 
 pub const rules = """
@@ -21,8 +21,7 @@ pub fn of_move(builder: Str, pole: Pole, move: Move) -> Text {
   if not move.removed_freedom { return "{lashed}, which removed no freedom." }
   if move.captured.is_empty() { return "{lashed}." }
   joints = move.captured.map(joint => grid.joint_name(joint)).join(" ")
-  points = move.captured.sum(joint => level_of(joint))
-  "{lashed} and captured {joints} for {points.with_noun("point", "points")}!"
+  "{lashed} and captured {joints} for {move.points().with_noun("point", "points")}!"
 }
 
 // The picture, and then who is to play or who has won.
