@@ -100,29 +100,34 @@ pub spec fn Move.tells(self, before: Game, after: Game, seat: Seat) -> Bool {
     }
 }
 
+// Whether the builder in `seat` has lashed this pole, got what it fixed, and passed the turn on.
+pub spec fn Game.is_after_move(self, before: Game, seat: Seat, pole: Pole) -> Bool {
+  @builders == before.builders
+    and @turn != seat
+    and is_next(@builders, seat, @turn)
+    and (every each: Pole {
+      @scaffold.poles.has(each) == (each == pole or before.scaffold.poles.has(each))
+    })
+    and every joint: Joint {
+      @owners[joint]
+        == if @scaffold.is_fixed(joint) and not before.scaffold.is_fixed(joint) {
+          seat
+        } else {
+          before.owners[joint]
+        }
+    }
+}
+
 pub fn Game.lash(edit self, seat: Seat, pole: Pole) -> Move fails Refusal {
   claim succeeds == (not (old self).is_over() and seat == old @turn and (old @scaffold).fits(pole))
   claim if fails { identical(self, old self) }
   claim if succeeds { @scaffold == (old @scaffold).with_pole(pole) }
-
-  // The builder gets just the joints that this pole fixed.
-  claim every joint: Joint {
-    @owners[joint]
-      == if @scaffold.is_fixed(joint) and not (old @scaffold).is_fixed(joint) {
-        seat
-      } else {
-        (old @owners)[joint]
-      }
+  claim if succeeds {
+    @is_after_move(old self, seat, pole) and result.tells(old self, self, seat)
   }
 
   // A pole that removes no freedom captures nothing.
   claim if @scaffold.freedom() >= (old @scaffold).freedom() { @owners == old @owners }
-
-  claim if succeeds { result.tells(old self, self, seat) }
-
-  // The turn goes to the next builder who is present, so nobody gets two in a row.
-  claim if succeeds { @turn != seat and is_next(@builders, seat, @turn) }
-  claim @builders == old @builders
 
   if @is_over() { fail :game_over }
   if seat != @turn { fail :not_your_turn }
@@ -142,6 +147,11 @@ pub fn Game.lash(edit self, seat: Seat, pole: Pole) -> Move fails Refusal {
 
   @scaffold = grown
   @turn = next_seat(@builders, @turn)
+  prove every joint: Joint {
+    (@owners[joint] != (old @owners)[joint])
+      == (@scaffold.is_fixed(joint) and not (old @scaffold).is_fixed(joint))
+  }
+
   proof filter_same(
     grid.all_joints,
     joint => @scaffold.is_fixed(joint) and not (old @scaffold).is_fixed(joint),
@@ -158,16 +168,22 @@ pub fn Game.lash(edit self, seat: Seat, pole: Pole) -> Move fails Refusal {
   move
 }
 
+// Whether the builder in `seat` has left, and nothing else has changed but a turn that was theirs.
+pub spec fn Game.is_after_leaving(self, before: Game, seat: Seat) -> Bool {
+  seat < before.builders.size
+    and @owners == before.owners
+    and identical(@scaffold, before.scaffold)
+    and @builders == before.builders.with_item_at(seat, Builder {
+      name: before.builders[seat].name,
+      has_left: true,
+    })
+    and if seat == before.turn { is_next(@builders, seat, @turn) } else { @turn == before.turn }
+}
+
 // The builder keeps their joints, but has no more turns and can't win.
 pub fn Game.leave(edit self, seat: Seat) {
   require seat < @builders.size
-  claim @owners == old @owners and identical(@scaffold, old @scaffold)
-  claim @builders == (old @builders).with_item_at(seat, Builder {
-    name: (old @builders)[seat].name,
-    has_left: true,
-  })
-
-  claim if seat == old @turn { is_next(@builders, seat, @turn) } else { @turn == old @turn }
+  claim @is_after_leaving(old self, seat)
 
   @builders[seat].has_left = true
   if seat == @turn { @turn = next_seat(@builders, @turn) }

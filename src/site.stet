@@ -1,5 +1,7 @@
 // A site is where a few builders gather, and play one game after another. Each method that changes
 // it returns the news for the builders who are then at the site.
+part proofs/site
+
 import ./command { Name, Refused, refused }
 import ./game { Game, Seat, max_builders, min_builders }
 import ./grid { Pole }
@@ -13,6 +15,17 @@ pub type Site {
 }
   claim @builders.size <= max_builders and @builders.all_distinct(name => name)
 
+  // The builders at the site are just those who are still in its game, until that ends.
+  claim if @game is some(game) { game.builders.all_distinct(builder => builder.name) }
+  claim if @game is some(game) and not game.is_over() {
+    (every builder in game.builders {
+      builder.has_left == not @builders.any(name => name == builder.name)
+    })
+      and every name in @builders {
+        any builder in game.builders { builder.name == name }
+      }
+  }
+
   // Only a new game changes who opened last.
   claim every method except [start] { @last_opener() == (old self).last_opener() }
 
@@ -25,6 +38,11 @@ pub type Site {
 
 pub fn Site.new(now: MonotonicTime) -> Site { Site { turn_began: now } }
 
+// Whether a game is under way, and waiting for this builder.
+pub spec fn Site.is_turn_of(self, name: Name) -> Bool {
+  @game is some(game) and not game.is_over() and game.builders[game.turn].name == name
+}
+
 fn Site.is_playing(self) -> Bool { @game is some(game) and not game.is_over() }
 
 fn Site.last_opener(self) -> Str? { (try @game).builders[0].name }
@@ -34,9 +52,17 @@ spec fn Site.due_to_open(self) -> Name? { @builders.first_where(name => name != 
 
 pub fn Site.has_room(self) -> Bool { @builders.size < max_builders and not @is_playing() }
 
+pub spec fn Site.is_after_joining(self, before: Site, name: Name) -> Bool {
+  @builders == before.builders + [name]
+    and identical(@game, before.game)
+    and @turn_began == before.turn_began
+}
+
 // allow(slow-guard): a site has at most four builders, and the news lists them all anyway.
 pub fn Site.join(edit self, name: Name) -> Text fails Refused {
   require not @builders.has(name)
+  claim succeeds == (not (old self).is_playing() and (old @builders).size < 4)
+  claim if fails { identical(self, old self) } else { @is_after_joining(old self, name) }
 
   if @is_playing() { fail refused("A game is under way at that site.") }
   if not @has_room() { fail refused("That site is full.") }
@@ -45,12 +71,30 @@ pub fn Site.join(edit self, name: Name) -> Text fails Refused {
   "{name} joined. Builders here: {@builders.join(", ")}. {advice}"
 }
 
+// Whether this builder has gone, from their own seat too if a game was under way. The clock only
+// starts again if the turn was theirs.
+pub spec fn Site.is_after_leaving(self, before: Site, name: Name, now: MonotonicTime) -> Bool {
+  @builders == before.builders.filter(other => other != name)
+    and @turn_began == (if before.is_turn_of(name) { now } else { before.turn_began })
+    and if before.game is some(was) and not was.is_over() {
+      @game is some(game) and any seat: Seat {
+        game.is_after_leaving(was, seat) and was.builders[seat].name == name
+      }
+    } else {
+      identical(@game, before.game)
+    }
+}
+
 pub fn Site.leave(edit self, name: Name, now: MonotonicTime) -> Text {
+  claim @is_after_leaving(old self, name, now)
+
+  proof first_stays_first(@builders, name, @last_opener())
   @builders.retain(builder => builder != name)
   if edit @game is some(game) and not game.is_over() {
     seat = seat_of(game, name)
     if seat == game.turn { @turn_began = now }
     game.leave(seat)
+    prove @last_opener() == (old self).last_opener()
     return "{name} left.\n{news.of_position(game)}"
   }
 
@@ -70,6 +114,12 @@ pub fn Site.start(edit self, now: MonotonicTime) -> Text fails Refused {
     @game is some(game) and game.turn == 0 and game.builders.map(each => each.name) == @builders
   }
 
+  // Nobody is left out, the ground is bare, and the first turn gets its whole five minutes.
+  claim is_permutation(@builders, old @builders)
+  claim if succeeds {
+    @game is some(game) and game.scaffold.poles.is_empty() and @turn_began == now
+  }
+
   if @is_playing() { fail refused("The game has already started.") }
   if @builders.size < min_builders {
     fail refused("A game needs {min_builders} to {max_builders} builders.")
@@ -82,7 +132,30 @@ pub fn Site.start(edit self, now: MonotonicTime) -> Text fails Refused {
   "A new game! Lash a pole by naming its ends, as in: a0 b1\n{@position()}"
 }
 
+pub spec fn Site.allows_move(self, name: Name, pole: Pole) -> Bool {
+  @is_turn_of(name) and @game is some(game) and game.scaffold.fits(pole)
+}
+
+// Whether the pole was played in this builder's own seat, and the next turn's clock has started.
+pub spec fn Site.is_after_move(
+  self,
+  before: Site,
+  name: Name,
+  pole: Pole,
+  now: MonotonicTime,
+) -> Bool {
+  @builders == before.builders
+    and @turn_began == now
+    and before.game is some(was)
+    and @game is some(game)
+    and was.builders[was.turn].name == name
+    and game.is_after_move(was, was.turn, pole)
+}
+
 pub fn Site.lash(edit self, name: Name, pole: Pole, now: MonotonicTime) -> Text fails Refused {
+  claim succeeds == (old self).allows_move(name, pole)
+  claim if fails { identical(self, old self) } else { @is_after_move(old self, name, pole, now) }
+
   edit game = @game else fail no_game_yet()
 
   // Someone who joined after the last game has no seat in it.
@@ -95,9 +168,16 @@ pub fn Site.lash(edit self, name: Name, pole: Pole, now: MonotonicTime) -> Text 
   "{news.of_move(name, pole, move)}\n{news.of_position(game)}"
 }
 
+pub spec fn Site.allows_dismissal(self, asker: Name, now: MonotonicTime) -> Bool {
+  @is_playing() and not @is_turn_of(asker) and now - @turn_began >= 5m
+}
+
 // Returns the builder whose turn it is, if `asker` has waited long enough to send them away.
 pub fn Site.staller(self, asker: Name, now: MonotonicTime) -> Name fails Refused {
-  claim if succeeds { now - @turn_began >= command.patience and result != asker }
+  claim succeeds == @allows_dismissal(asker, now)
+  claim if succeeds {
+    @is_turn_of(result) and @builders.has(result) and result != asker
+  }
 
   game = @game else fail no_game_yet()
   if game.is_over() { fail refused(news.of_refusal(game, :game_over)) }
@@ -118,6 +198,8 @@ pub fn Site.position(self) -> Text fails Refused { news.of_position(@game else f
 fn no_game_yet() -> Refused { refused("There's no game yet. Type start to play.") }
 
 fn seat_of(game: Game, name: Name) -> Seat {
+  claim result < game.builders.size and game.builders[result].name == name
+
   game.seats().first_where(seat => game.builders[seat].name == name)
     else panic("nobody joins a site during a game")
 }
