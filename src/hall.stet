@@ -20,6 +20,76 @@ type Player { site: Name? = none, outbox: Outbox = Outbox {} }
 
 // A site lasts only while someone is at it, so there are never more sites than players.
 pub type Hall { players: Table<Name, Player> = Table(), sites: Table<Name, Site> = Table() }
+  // It stays in order. The two helpers that are left out each do part of a change.
+  claim every method except [remove_from_site, act_at_site, visit_tables] {
+    if (old self).is_in_order() { @is_in_order() }
+  }
+
+// Whether each player is listed by just the site that they're at, and no site is empty.
+spec fn Hall.is_in_order(self) -> Bool {
+  every site_name: Name {
+    (if @sites.get(site_name) is some(site) { not site.builders.is_empty() }) and every name: Name {
+      (@site_name_of(name) == site_name)
+        == (@sites.get(site_name) is some(site) and site.builders.has(name))
+    }
+  }
+}
+
+pub proof fn begins_in_order() { claim Hall {}.is_in_order() }
+
+// A game only ever waits for a player who is connected, and at that site to make the move.
+pub proof fn never_waits_for_a_ghost(hall: Hall, site_name: Name, name: Name) {
+  require hall.is_in_order(), hall.sites.get(site_name) is some(site) and site.is_turn_of(name)
+  claim hall.site_name_of(name) == site_name
+}
+
+spec fn Hall.site_name_of(self, name: Name) -> Name? { (try @players.get(name)).site }
+
+// Whether all the sites are as they were, but for one at most.
+spec fn Hall.keeps_sites(self, before: Hall, but: Name?) -> Bool {
+  every site_name: Name {
+    site_name == but or identical(@sites.get(site_name), before.sites.get(site_name))
+  }
+}
+
+// Whether all the players are where they were, but for one at most.
+spec fn Hall.keeps_players(self, before: Hall, but: Name?) -> Bool {
+  every name: Name {
+    name == but
+      or (@players.has(name) == before.players.has(name)
+        and @site_name_of(name) == before.site_name_of(name))
+  }
+}
+
+// Whether this player is now the last in line at that site, and nobody else has moved.
+spec fn Hall.is_after_joining(self, before: Hall, name: Name, site_name: Name) -> Bool {
+  @site_name_of(name) == site_name
+    and @keeps_players(before, but: name)
+    and @keeps_sites(before, but: site_name)
+    and @sites.get(site_name) is some(site)
+    and if before.sites.get(site_name) is some(was) {
+      site.is_after_joining(was, name)
+    } else {
+      site.builders == [name]
+    }
+}
+
+// Whether this player has gone from that site, which closed if they were the last, and nobody else
+// has moved.
+spec fn Hall.is_after_leaving(
+  self,
+  before: Hall,
+  name: Name,
+  site_name: Name,
+  now: MonotonicTime,
+) -> Bool {
+  @site_name_of(name) is none
+    and @keeps_players(before, but: name)
+    and @keeps_sites(before, but: site_name)
+    and before.sites.get(site_name) is some(was)
+    and @sites.has(site_name) == was.builders.any(other => other != name)
+    and if @sites.get(site_name) is some(site) { site.is_after_leaving(was, name, now) }
+}
 
 fn Hall.visit_tables(edit self, edit visitor: Visitor) {
   @players.visit(edit visitor)
@@ -30,6 +100,10 @@ pub fn new() -> SharedState<Hall> { shared_state.new(Hall {}, Hall.visit_tables)
 
 // Returns false if the name is taken.
 pub fn Hall.arrive(edit self, edit tx: Tx, name: Name) -> Bool {
+  claim result == not (old @players).has(name)
+  claim @players.has(name) and @site_name_of(name) == (old self).site_name_of(name)
+  claim @keeps_sites(old self, but: none) and @keeps_players(old self, but: name)
+
   if @players.has(name) { return false }
   @players.put(name, Player {})
   @tell(edit tx, name, "Hello, {name}. You can type:\n\n{command.help}\n")
@@ -37,6 +111,13 @@ pub fn Hall.arrive(edit self, edit tx: Tx, name: Name) -> Bool {
 }
 
 pub fn Hall.depart(edit self, edit tx: Tx, name: Name, now: MonotonicTime) {
+  claim not @players.has(name)
+  claim if (old self).site_name_of(name) is some(site_name) {
+    @is_after_leaving(old self, name, site_name, now)
+  } else {
+    @keeps_sites(old self, but: none) and @keeps_players(old self, but: name)
+  }
+
   if @players.get(name)?.site is some(site_name) {
     @remove_from_site(edit tx, name, site_name, now)
   }
@@ -46,6 +127,70 @@ pub fn Hall.depart(edit self, edit tx: Tx, name: Name, now: MonotonicTime) {
 
 pub fn Hall.obey(edit self, edit tx: Tx, name: Name, order: Command, now: MonotonicTime)
     fails Refused {
+  spec here = (old self).site_name_of(name)
+
+  // A refusal changes nothing, even before the draft is dropped.
+  claim if fails {
+    @keeps_sites(old self, but: none)
+      and every each: Name { @players.get(each) == (old @players).get(each) }
+  }
+
+  // No command touches a site but the sender's own.
+  claim @keeps_sites(old self, but: if order is :join(site_name) { site_name } else { here })
+
+  // Looking around changes nothing, so it can't put off a dismissal.
+  claim if order is :sites | :board | :rules | :help | :quit | :blank {
+    @keeps_sites(old self, but: none) and @keeps_players(old self, but: none)
+  }
+
+  // A move is accepted just when the sender's site allows it, and is played in their seat.
+  claim if order is :lash(pole) {
+    if here is some(site_name)
+        and (old @sites).get(site_name) is some(was)
+        and was.allows_move(name, pole) {
+      succeeds
+        and @keeps_players(old self, but: none)
+        and @sites.get(site_name) is some(site)
+        and site.is_after_move(was, name, pole, now)
+    } else {
+      fails
+    }
+  }
+
+  claim if order is :start and succeeds {
+    @keeps_players(old self, but: none)
+      and here is some(site_name)
+      and (old @sites).get(site_name) is some(was)
+      and @sites.get(site_name) is some(site)
+      and site.is_after_start(was, now)
+  }
+
+  claim if order is :join(site_name) and succeeds {
+    here is none and @is_after_joining(old self, name, site_name)
+  }
+
+  claim if order is :leave {
+    if here is some(site_name) {
+      succeeds and @is_after_leaving(old self, name, site_name, now)
+    } else {
+      fails
+    }
+  }
+
+  // A dismissal is granted just when it's due, and the builder who has the turn is the one who
+  // goes.
+  claim if order is :dismiss {
+    if here is some(site_name)
+        and (old @sites).get(site_name) is some(was)
+        and was.allows_dismissal(name, now) {
+      succeeds and any staller: Name {
+        was.is_turn_of(staller) and @is_after_leaving(old self, staller, site_name, now)
+      }
+    } else {
+      fails
+    }
+  }
+
   match order {
     :sites => @tell(edit tx, name, @site_list())
     :join(site_name) => @join(edit tx, name, site_name, now)
@@ -96,11 +241,13 @@ fn Hall.join(edit self, edit tx: Tx, name: Name, site_name: Name, now: Monotonic
 fn Hall.dismiss(edit self, edit tx: Tx, asker: Name, now: MonotonicTime) fails Refused {
   site_name = @site_of(asker)
   staller = @sites.at(site_name).staller(asker, now)
-  @act_at_site(edit tx, site_name, _ => "{asker} dismissed {staller} for taking too long.")
+  @tell_site(edit tx, site_name, "{asker} dismissed {staller} for taking too long.")
   @remove_from_site(edit tx, staller, site_name, now)
 }
 
 fn Hall.remove_from_site(edit self, edit tx: Tx, name: Name, site_name: Name, now: MonotonicTime) {
+  claim @players.has(name) and @is_after_leaving(old self, name, site_name, now)
+
   @players.at_to_edit(name).site = none
   @act_at_site(edit tx, site_name, site => site.leave(name, now))
   if @sites.at(site_name).builders.is_empty() { @sites.remove(site_name) }
@@ -110,11 +257,23 @@ fn Hall.remove_from_site(edit self, edit tx: Tx, name: Name, site_name: Name, no
 fn Hall.act_at_site<E>(edit self, edit tx: Tx, site_name: Name, act: fn(edit Site) -> Text fails E)
     fails E {
   message = act(edit @sites.at_to_edit(site_name))
-  for name in copy @sites.at(site_name).builders { @tell(edit tx, name, message) }
+  @tell_site(edit tx, site_name, message)
+}
+
+fn Hall.tell_site(edit self, edit tx: Tx, site_name: Name, message: Str) {
+  claim identical(@sites, old @sites) and @keeps_players(old self, but: none)
+
+  for name in copy @sites.at(site_name).builders {
+    invariant identical(@sites, old @sites) and @keeps_players(old self, but: none)
+
+    @tell(edit tx, name, message)
+  }
 }
 
 // Adds a message of one or more lines to a player's outbox.
 pub fn Hall.tell(edit self, edit tx: Tx, name: Name, message: Str) {
+  claim identical(@sites, old @sites) and @keeps_players(old self, but: none)
+
   edit outbox = @players.at_to_edit(name).outbox
   if outbox.is_last { return }
   outbox.is_last = outbox.text.size + message.size > max_outbox_size

@@ -101,24 +101,24 @@ pub fn Site.leave(edit self, name: Name, now: MonotonicTime) -> Text {
   "{name} left."
 }
 
+// Whether a game has begun on bare ground, in the order that the same builders now stand in. Nobody
+// opens two games in a row, and nobody is passed over.
+pub spec fn Site.is_after_start(self, before: Site, now: MonotonicTime) -> Bool {
+  not before.is_playing()
+    and @last_opener() != before.last_opener()
+    and @last_opener() == before.due_to_open()
+    and is_permutation(@builders, before.builders)
+    and @turn_began == now
+    and @game is some(game)
+    and game.turn == 0
+    and game.builders.map(each => each.name) == @builders
+    and game.scaffold.poles.is_empty()
+}
+
 pub fn Site.start(edit self, now: MonotonicTime) -> Text fails Refused {
   claim succeeds == (not (old self).is_playing() and (old @builders).size >= min_builders)
   claim if fails { identical(self, old self) }
-
-  // Nobody opens two games in a row, and nobody is passed over.
-  claim if succeeds { @last_opener() != (old self).last_opener() }
-  claim if succeeds { @last_opener() == (old self).due_to_open() }
-
-  // The game is played in the order that the builders now stand in.
-  claim if succeeds {
-    @game is some(game) and game.turn == 0 and game.builders.map(each => each.name) == @builders
-  }
-
-  // Nobody is left out, the ground is bare, and the first turn gets its whole five minutes.
-  claim is_permutation(@builders, old @builders)
-  claim if succeeds {
-    @game is some(game) and game.scaffold.poles.is_empty() and @turn_began == now
-  }
+  claim if succeeds { @is_after_start(old self, now) }
 
   if @is_playing() { fail refused("The game has already started.") }
   if @builders.size < min_builders {
