@@ -1,8 +1,11 @@
 // The state that all connections share: the players, their sites, and what each player has yet to
 // be sent. A change runs on a draft, so if it fails or panics, the state stays as it was.
+part hall_rules
+
 import shared_state { SharedState, Table, Tx, Visitor }
 import tasks
 import ./command { Command, Name, Refused, refused }
+import ./grid { Pole }
 import ./news
 import ./site { Site }
 
@@ -24,72 +27,6 @@ pub type Hall { players: Table<Name, Player> = Table(), sites: Table<Name, Site>
   claim every method except [remove_from_site, act_at_site, visit_tables] {
     if (old self).is_in_order() { @is_in_order() }
   }
-
-// Whether each player is listed by just the site that they're at, and no site is empty.
-spec fn Hall.is_in_order(self) -> Bool {
-  every site_name: Name {
-    (if @sites.get(site_name) is some(site) { not site.builders.is_empty() }) and every name: Name {
-      (@site_name_of(name) == site_name)
-        == (@sites.get(site_name) is some(site) and site.builders.has(name))
-    }
-  }
-}
-
-pub proof fn begins_in_order() { claim Hall {}.is_in_order() }
-
-// A game only ever waits for a player who is connected, and at that site to make the move.
-pub proof fn never_waits_for_a_ghost(hall: Hall, site_name: Name, name: Name) {
-  require hall.is_in_order(), hall.sites.get(site_name) is some(site) and site.is_turn_of(name)
-  claim hall.site_name_of(name) == site_name
-}
-
-spec fn Hall.site_name_of(self, name: Name) -> Name? { (try @players.get(name)).site }
-
-// Whether all the sites are as they were, but for one at most.
-spec fn Hall.keeps_sites(self, before: Hall, but: Name?) -> Bool {
-  every site_name: Name {
-    site_name == but or identical(@sites.get(site_name), before.sites.get(site_name))
-  }
-}
-
-// Whether all the players are where they were, but for one at most.
-spec fn Hall.keeps_players(self, before: Hall, but: Name?) -> Bool {
-  every name: Name {
-    name == but
-      or (@players.has(name) == before.players.has(name)
-        and @site_name_of(name) == before.site_name_of(name))
-  }
-}
-
-// Whether this player is now the last in line at that site, and nobody else has moved.
-spec fn Hall.is_after_joining(self, before: Hall, name: Name, site_name: Name) -> Bool {
-  @site_name_of(name) == site_name
-    and @keeps_players(before, but: name)
-    and @keeps_sites(before, but: site_name)
-    and @sites.get(site_name) is some(site)
-    and if before.sites.get(site_name) is some(was) {
-      site.is_after_joining(was, name)
-    } else {
-      site.builders == [name]
-    }
-}
-
-// Whether this player has gone from that site, which closed if they were the last, and nobody else
-// has moved.
-spec fn Hall.is_after_leaving(
-  self,
-  before: Hall,
-  name: Name,
-  site_name: Name,
-  now: MonotonicTime,
-) -> Bool {
-  @site_name_of(name) is none
-    and @keeps_players(before, but: name)
-    and @keeps_sites(before, but: site_name)
-    and before.sites.get(site_name) is some(was)
-    and @sites.has(site_name) == was.builders.any(other => other != name)
-    and if @sites.get(site_name) is some(site) { site.is_after_leaving(was, name, now) }
-}
 
 fn Hall.visit_tables(edit self, edit visitor: Visitor) {
   @players.visit(edit visitor)
@@ -130,65 +67,25 @@ pub fn Hall.obey(edit self, edit tx: Tx, name: Name, order: Command, now: Monoto
   spec here = (old self).site_name_of(name)
 
   // A refusal changes nothing, even before the draft is dropped.
-  claim if fails {
-    @keeps_sites(old self, but: none)
-      and every each: Name { @players.get(each) == (old @players).get(each) }
-  }
+  claim if fails { @keeps_all(old self) }
 
   // No command touches a site but the sender's own.
   claim @keeps_sites(old self, but: if order is :join(site_name) { site_name } else { here })
 
-  // Looking around changes nothing, so it can't put off a dismissal.
-  claim if order is :sites | :board | :rules | :help | :quit | :blank {
-    @keeps_sites(old self, but: none) and @keeps_players(old self, but: none)
-  }
-
-  // A move is accepted just when the sender's site allows it, and is played in their seat.
-  claim if order is :lash(pole) {
-    if here is some(site_name)
-        and (old @sites).get(site_name) is some(was)
-        and was.allows_move(name, pole) {
-      succeeds
-        and @keeps_players(old self, but: none)
-        and @sites.get(site_name) is some(site)
-        and site.is_after_move(was, name, pole, now)
-    } else {
-      fails
-    }
-  }
-
-  claim if order is :start and succeeds {
-    @keeps_players(old self, but: none)
-      and here is some(site_name)
-      and (old @sites).get(site_name) is some(was)
-      and @sites.get(site_name) is some(site)
-      and site.is_after_start(was, now)
-  }
-
-  claim if order is :join(site_name) and succeeds {
-    here is none and @is_after_joining(old self, name, site_name)
-  }
-
-  claim if order is :leave {
-    if here is some(site_name) {
-      succeeds and @is_after_leaving(old self, name, site_name, now)
-    } else {
-      fails
-    }
-  }
-
-  // A dismissal is granted just when it's due, and the builder who has the turn is the one who
-  // goes.
-  claim if order is :dismiss {
-    if here is some(site_name)
-        and (old @sites).get(site_name) is some(was)
-        and was.allows_dismissal(name, now) {
-      succeeds and any staller: Name {
-        was.is_turn_of(staller) and @is_after_leaving(old self, staller, site_name, now)
-      }
-    } else {
-      fails
-    }
+  // What each command does, and when it's accepted. Looking around can't put off a dismissal.
+  claim match order {
+    :join(site_name) => succeeds == (old self).allows_joining(name, site_name)
+      and (fails or @is_after_joining(old self, name, site_name))
+    :leave => succeeds == (here is not none)
+      and (fails or (here is some(site_name) and @is_after_leaving(old self, name, site_name, now)))
+    :start =>
+      succeeds == (old self).allows_start(name) and (fails or @is_after_start(old self, name, now))
+    :lash(pole) => succeeds == (old self).allows_move(name, pole)
+      and (fails or @is_after_move(old self, name, pole, now))
+    :dismiss => succeeds == (old self).allows_dismissal(name, now)
+      and (fails or @is_after_dismissal(old self, name, now))
+    :sites | :board | :rules | :help | :quit | :blank =>
+      @keeps_sites(old self, but: none) and @keeps_players(old self, but: none)
   }
 
   match order {
@@ -199,8 +96,8 @@ pub fn Hall.obey(edit self, edit tx: Tx, name: Name, order: Command, now: Monoto
       @remove_from_site(edit tx, name, site_name, now)
       @tell(edit tx, name, "You left {site_name}.")
     }
-    :start => @act_at_site(edit tx, @site_of(name), site => site.start(now))
-    :lash(pole) => @act_at_site(edit tx, @site_of(name), site => site.lash(name, pole, now))
+    :start => @start(edit tx, name, now)
+    :lash(pole) => @lash(edit tx, name, pole, now)
     :board => @tell(edit tx, name, @sites.at(@site_of(name)).position())
     :dismiss => @dismiss(edit tx, name, now)
     :rules => @tell(edit tx, name, news.rules)
@@ -232,13 +129,33 @@ fn Hall.site_list(self) -> Text {
 
 fn Hall.join(edit self, edit tx: Tx, name: Name, site_name: Name, now: MonotonicTime)
     fails Refused {
+  claim succeeds == (old self).allows_joining(name, site_name)
+  claim if fails { @keeps_all(old self) } else { @is_after_joining(old self, name, site_name) }
+
   if @players.at(name).site is some(current) { fail refused("You're already at {current}.") }
   if not @sites.has(site_name) { @sites.put(site_name, Site(now)) }
   @act_at_site(edit tx, site_name, site => site.join(name))
   @players.at_to_edit(name).site = site_name
 }
 
+fn Hall.start(edit self, edit tx: Tx, name: Name, now: MonotonicTime) fails Refused {
+  claim succeeds == (old self).allows_start(name)
+  claim if fails { @keeps_all(old self) } else { @is_after_start(old self, name, now) }
+
+  @act_at_site(edit tx, @site_of(name), site => site.start(now))
+}
+
+fn Hall.lash(edit self, edit tx: Tx, name: Name, pole: Pole, now: MonotonicTime) fails Refused {
+  claim succeeds == (old self).allows_move(name, pole)
+  claim if fails { @keeps_all(old self) } else { @is_after_move(old self, name, pole, now) }
+
+  @act_at_site(edit tx, @site_of(name), site => site.lash(name, pole, now))
+}
+
 fn Hall.dismiss(edit self, edit tx: Tx, asker: Name, now: MonotonicTime) fails Refused {
+  claim succeeds == (old self).allows_dismissal(asker, now)
+  claim if fails { @keeps_all(old self) } else { @is_after_dismissal(old self, asker, now) }
+
   site_name = @site_of(asker)
   staller = @sites.at(site_name).staller(asker, now)
   @tell_site(edit tx, site_name, "{asker} dismissed {staller} for taking too long.")
@@ -261,9 +178,12 @@ fn Hall.act_at_site<E>(edit self, edit tx: Tx, site_name: Name, act: fn(edit Sit
 }
 
 fn Hall.tell_site(edit self, edit tx: Tx, site_name: Name, message: Str) {
+  claim @has_told_just(old self, @sites.at(site_name).builders, message)
   claim identical(@sites, old @sites) and @keeps_players(old self, but: none)
 
-  for name in copy @sites.at(site_name).builders {
+  builders = copy @sites.at(site_name).builders
+  for at, name in builders {
+    invariant @has_told_just(old self, builders[..at], message)
     invariant identical(@sites, old @sites) and @keeps_players(old self, but: none)
 
     @tell(edit tx, name, message)
@@ -272,6 +192,11 @@ fn Hall.tell_site(edit self, edit tx: Tx, site_name: Name, message: Str) {
 
 // Adds a message of one or more lines to a player's outbox.
 pub fn Hall.tell(edit self, edit tx: Tx, name: Name, message: Str) {
+  claim @has_told(old self, name, message)
+  claim every other: Name {
+    other == name or @players.get(other) == (old @players).get(other)
+  }
+
   claim identical(@sites, old @sites) and @keeps_players(old self, but: none)
 
   edit outbox = @players.at_to_edit(name).outbox
@@ -288,5 +213,7 @@ pub fn output_added_for(name: Name) -> tasks.Notify { output_added.derive_from_t
 pub fn Hall.has_output(self, name: Name) -> Bool { not @players.at(name).outbox.text.is_empty() }
 
 pub fn Hall.take_outbox(edit self, name: Name) -> Outbox {
+  claim @keeps_sites(old self, but: none) and @keeps_players(old self, but: none)
+
   replace(edit @players.at_to_edit(name).outbox, Outbox {})
 }

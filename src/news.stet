@@ -24,6 +24,11 @@ pub fn of_move(builder: Str, pole: Pole, move: Move) -> Text {
   "{lashed} and captured {joints} for {move.points().with_noun("point", "points")}!"
 }
 
+// A move, and then the position that it led to.
+pub fn of_turn(builder: Str, pole: Pole, move: Move, game: Game) -> Text {
+  "{of_move(builder, pole, move)}\n{of_position(game)}"
+}
+
 // The picture, and then who is to play or who has won.
 pub fn of_position(game: Game) -> Text {
   status = if game.is_over() {

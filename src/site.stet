@@ -3,7 +3,7 @@
 part proofs/site
 
 import ./command { Name, Refused, refused }
-import ./game { Game, Seat, max_builders, min_builders }
+import ./game { Game, Move, Seat, max_builders, min_builders }
 import ./grid { Pole }
 import ./news
 
@@ -52,6 +52,8 @@ spec fn Site.due_to_open(self) -> Name? { @builders.first_where(name => name != 
 
 pub fn Site.has_room(self) -> Bool { @builders.size < max_builders and not @is_playing() }
 
+pub spec fn Site.allows_joining(self) -> Bool { not @is_playing() and @builders.size < 4 }
+
 pub spec fn Site.is_after_joining(self, before: Site, name: Name) -> Bool {
   @builders == before.builders + [name]
     and identical(@game, before.game)
@@ -61,7 +63,7 @@ pub spec fn Site.is_after_joining(self, before: Site, name: Name) -> Bool {
 // allow(slow-guard): a site has at most four builders, and the news lists them all anyway.
 pub fn Site.join(edit self, name: Name) -> Text fails Refused {
   require not @builders.has(name)
-  claim succeeds == (not (old self).is_playing() and (old @builders).size < 4)
+  claim succeeds == (old self).allows_joining()
   claim if fails { identical(self, old self) } else { @is_after_joining(old self, name) }
 
   if @is_playing() { fail refused("A game is under way at that site.") }
@@ -101,11 +103,12 @@ pub fn Site.leave(edit self, name: Name, now: MonotonicTime) -> Text {
   "{name} left."
 }
 
+pub spec fn Site.allows_start(self) -> Bool { not @is_playing() and @builders.size >= 2 }
+
 // Whether a game has begun on bare ground, in the order that the same builders now stand in. Nobody
 // opens two games in a row, and nobody is passed over.
 pub spec fn Site.is_after_start(self, before: Site, now: MonotonicTime) -> Bool {
-  not before.is_playing()
-    and @last_opener() != before.last_opener()
+  @last_opener() != before.last_opener()
     and @last_opener() == before.due_to_open()
     and is_permutation(@builders, before.builders)
     and @turn_began == now
@@ -116,7 +119,7 @@ pub spec fn Site.is_after_start(self, before: Site, now: MonotonicTime) -> Bool 
 }
 
 pub fn Site.start(edit self, now: MonotonicTime) -> Text fails Refused {
-  claim succeeds == (not (old self).is_playing() and (old @builders).size >= min_builders)
+  claim succeeds == (old self).allows_start()
   claim if fails { identical(self, old self) }
   claim if succeeds { @is_after_start(old self, now) }
 
@@ -152,9 +155,17 @@ pub spec fn Site.is_after_move(
     and game.is_after_move(was, was.turn, pole)
 }
 
+// Whether `message` announces just the captures and points by which the game has changed.
+pub spec fn Site.is_news_of_move(self, before: Site, name: Name, pole: Pole, message: Str) -> Bool {
+  before.game is some(was) and @game is some(game) and any move: Move {
+    move.tells(was, game, was.turn) and message == news.of_turn(name, pole, move, game)
+  }
+}
+
 pub fn Site.lash(edit self, name: Name, pole: Pole, now: MonotonicTime) -> Text fails Refused {
   claim succeeds == (old self).allows_move(name, pole)
   claim if fails { identical(self, old self) } else { @is_after_move(old self, name, pole, now) }
+  claim if succeeds { @is_news_of_move(old self, name, pole, result) }
 
   edit game = @game else fail no_game_yet()
 
@@ -165,7 +176,7 @@ pub fn Site.lash(edit self, name: Name, pole: Pole, now: MonotonicTime) -> Text 
   }
 
   @turn_began = now
-  "{news.of_move(name, pole, move)}\n{news.of_position(game)}"
+  news.of_turn(name, pole, move, game)
 }
 
 pub spec fn Site.allows_dismissal(self, asker: Name, now: MonotonicTime) -> Bool {

@@ -1,0 +1,144 @@
+// The terms that the hall's claims are written in. None of this runs.
+part of hall
+
+// Whether each player is listed by just the site that they're at, and no site is empty.
+spec fn Hall.is_in_order(self) -> Bool {
+  every site_name: Name {
+    (if @sites.get(site_name) is some(site) { not site.builders.is_empty() }) and every name: Name {
+      (@site_name_of(name) == site_name)
+        == (@sites.get(site_name) is some(site) and site.builders.has(name))
+    }
+  }
+}
+
+pub proof fn begins_in_order() { claim Hall {}.is_in_order() }
+
+// A game only ever waits for a player who is connected, and at that site to make the move.
+pub proof fn never_waits_for_a_ghost(hall: Hall, site_name: Name, name: Name) {
+  require hall.is_in_order(), hall.sites.get(site_name) is some(site) and site.is_turn_of(name)
+  claim hall.site_name_of(name) == site_name
+}
+
+spec fn Hall.site_name_of(self, name: Name) -> Name? { (try @players.get(name)).site }
+
+spec fn Hall.site_with(self, name: Name) -> Site? { @sites.get(try @site_name_of(name)) }
+
+// Whether nothing at all has changed, not even an outbox.
+spec fn Hall.keeps_all(self, before: Hall) -> Bool {
+  @keeps_sites(before, but: none)
+    and every name: Name { @players.get(name) == before.players.get(name) }
+}
+
+// Whether all the sites are as they were, but for one at most.
+spec fn Hall.keeps_sites(self, before: Hall, but: Name?) -> Bool {
+  every site_name: Name {
+    site_name == but or identical(@sites.get(site_name), before.sites.get(site_name))
+  }
+}
+
+// Whether all the players are where they were, but for one at most.
+spec fn Hall.keeps_players(self, before: Hall, but: Name?) -> Bool {
+  every name: Name {
+    name == but
+      or (@players.has(name) == before.players.has(name)
+        and @site_name_of(name) == before.site_name_of(name))
+  }
+}
+
+spec fn Hall.allows_joining(self, name: Name, site_name: Name) -> Bool {
+  @site_name_of(name) is none and if @sites.get(site_name) is some(site) { site.allows_joining() }
+}
+
+// Whether this player is now the last in line at that site, and nobody else has moved.
+spec fn Hall.is_after_joining(self, before: Hall, name: Name, site_name: Name) -> Bool {
+  @site_name_of(name) == site_name
+    and @keeps_players(before, but: name)
+    and @keeps_sites(before, but: site_name)
+    and @sites.get(site_name) is some(site)
+    and if before.sites.get(site_name) is some(was) {
+      site.is_after_joining(was, name)
+    } else {
+      site.builders == [name]
+    }
+}
+
+// Whether this player has gone from that site, which closed if they were the last, and nobody else
+// has moved.
+spec fn Hall.is_after_leaving(
+  self,
+  before: Hall,
+  name: Name,
+  site_name: Name,
+  now: MonotonicTime,
+) -> Bool {
+  @site_name_of(name) is none
+    and @keeps_players(before, but: name)
+    and @keeps_sites(before, but: site_name)
+    and before.sites.get(site_name) is some(was)
+    and @sites.has(site_name) == was.builders.any(other => other != name)
+    and if @sites.get(site_name) is some(site) { site.is_after_leaving(was, name, now) }
+}
+
+spec fn Hall.allows_start(self, name: Name) -> Bool {
+  @site_with(name) is some(site) and site.allows_start()
+}
+
+spec fn Hall.is_after_start(self, before: Hall, name: Name, now: MonotonicTime) -> Bool {
+  @keeps_players(before, but: none)
+    and @keeps_sites(before, but: before.site_name_of(name))
+    and before.site_with(name) is some(was)
+    and @site_with(name) is some(site)
+    and site.is_after_start(was, now)
+}
+
+spec fn Hall.allows_move(self, name: Name, pole: Pole) -> Bool {
+  @site_with(name) is some(site) and site.allows_move(name, pole)
+}
+
+// Whether the pole was played in its sender's seat, at their site. What it changed has been
+// announced to the builders there, and to nobody else.
+spec fn Hall.is_after_move(self, before: Hall, name: Name, pole: Pole, now: MonotonicTime) -> Bool {
+  @keeps_players(before, but: none)
+    and @keeps_sites(before, but: before.site_name_of(name))
+    and before.site_with(name) is some(was)
+    and @site_with(name) is some(site)
+    and site.is_after_move(was, name, pole, now)
+    and any message: Text {
+      site.is_news_of_move(was, name, pole, message)
+        and @has_told_just(before, site.builders, message)
+    }
+}
+
+spec fn Hall.allows_dismissal(self, asker: Name, now: MonotonicTime) -> Bool {
+  @site_with(asker) is some(site) and site.allows_dismissal(asker, now)
+}
+
+// Whether the builder who had the turn at the asker's site has left it.
+spec fn Hall.is_after_dismissal(self, before: Hall, asker: Name, now: MonotonicTime) -> Bool {
+  before.site_name_of(asker) is some(site_name)
+    and before.sites.get(site_name) is some(was)
+    and any staller: Name {
+      was.is_turn_of(staller) and @is_after_leaving(before, staller, site_name, now)
+    }
+}
+
+// Whether `message` has been added to this player's outbox, unless their connection is ending.
+spec fn Hall.has_told(self, before: Hall, name: Name, message: Str) -> Bool {
+  before.players.get(name) is some(was)
+    and @players.get(name) is some(player)
+    and player.outbox.is_last
+      == (was.outbox.is_last or was.outbox.text.size + message.size > max_outbox_size)
+    and (player.outbox.is_last
+      or player.outbox.text.bytes == was.outbox.text.bytes + message.bytes + "\n".bytes)
+}
+
+// Whether each of these players has been told once, and nobody else has been told anything.
+spec fn Hall.has_told_just(self, before: Hall, names: [Name], message: Str) -> Bool {
+  every name: Name {
+    if names.has(name) {
+      @has_told(before, name, message)
+    } else {
+      @players.get(name) == before.players.get(name)
+    }
+  }
+}
