@@ -1,10 +1,15 @@
 // These tests run the real main on a simulated network and clock, so a wait takes no time and a
 // race can be repeated.
+import random
 import tasks
 import server/scenarios { checkpoint, close, send_sigterm, wait, write_bytes }
+import ./grid
 import ./helpers { tower }
+import ./referee { Referee, ends_of }
 
 const welcome = "Welcome to Lash It Rigid. What's your name?\n"
+
+type Exit = leave | disconnect | dismissal
 
 fn with_server(scenario: fn()) {
   scenarios.run(main, settings: ["--listen", "127.0.0.1:8090"], scenario)
@@ -108,6 +113,7 @@ test "a typo gets advice, and the connection stays open" with scenarios {
     expect send("ann", "dance") == "That isn't a command. Type help for the list.\n"
     expect send("ann", "") == ""
     expect send("ann", "help").contains("join SITE")
+    expect send("ann", "rules").contains("each scores its level")
   })
 }
 
@@ -207,6 +213,24 @@ test "a builder who stalls for five minutes can be dismissed, and no sooner" wit
     expect news.ends_with("It's cy's turn.\n")
     expect receive("bob").ends_with("cy dismissed bob for taking too long.\n")
     expect send("bob", "b0 a1").starts_with("You aren't at a site.")
+  })
+}
+
+test "a builder who is handed the turn gets five minutes of their own" with scenarios {
+  with_server(() => {
+    _ = start_game("pagoda", ["ann", "bob", "cy", "di"])
+    wait(10m)
+    match each(Exit.all) {
+      :leave => _ = send("ann", "leave")
+      :disconnect => close("ann")
+      :dismissal => _ = send("di", "dismiss")
+    }
+
+    _ = receive("cy")
+    wait(4m + 50s)
+    expect send("cy", "dismiss").starts_with("Give bob another ")
+    wait(10s)
+    expect send("cy", "dismiss").starts_with("cy dismissed bob")
   })
 }
 
@@ -335,5 +359,55 @@ test "builders who start a rematch at once pass the first move on just once" wit
     replies = simulate(only: [], () => tasks.map(names, name => send(name, "start")))
     expect replies.count(reply => reply.contains("The game has already started.")) == 2
     expect send("ann", "board").ends_with("It's bob's turn.\n")
+  })
+}
+
+// Checks that everyone who is present has been sent this news, and then the referee's position.
+fn expect_news(model: Referee, headline: Str, reader: Str, news: Str) {
+  expect news.starts_with("{headline}\n") and news.ends_with("\n{model.status()}\n")
+  for note in model.side_notes() { expect news.contains("  {note}\n") }
+  for name in model.waiting.filter(name => name != reader) { expect receive(name) == news }
+}
+
+fn see_out(edit model: Referee, name: Text, exit: Exit) {
+  staller = model.waiting[0]
+  model.leave(name)
+  reader = model.waiting[0]
+  if exit == :dismissal and name == staller {
+    wait(5m)
+    headline = "{reader} dismissed {name} for taking too long.\n{name} left."
+    return expect_news(model, headline, reader, send(reader, "dismiss"))
+  }
+
+  if exit == :disconnect { close(name) } else { _ = send(name, "leave") }
+  expect_news(model, "{name} left.", reader, receive(reader))
+}
+
+test "all that's announced in a random game is what a plain referee says" (seed: u32)
+    with scenarios {
+  with_server(() => {
+    var rng = random.new(seed)
+    names: List<Text> = ["ann", "bob", "cy", "di"]
+    var model = Referee(names[..rng.between(2, 4)])
+    _ = start_game("pagoda", model.names.map(name => name[..]))
+    while not model.is_over() {
+      anyone = rng.choice(model.waiting) else panic("nobody is left")
+      if rng.below(60) == 0 {
+        see_out(edit model, anyone, rng.choice(Exit.all) else panic("no exits"))
+        continue
+      }
+
+      // Anyone may try any pole, and a refusal is one line for its sender.
+      tried = rng.choice(grid.all_poles) else panic("no poles")
+      if anyone != model.waiting[0] or not model.fits(tried) {
+        expect send(anyone, ends_of(tried)).lines().size == 1
+      }
+
+      mover = model.waiting[0]
+      pole =
+        rng.choice(grid.all_poles.filter(pole => model.fits(pole))) else panic("the game is stuck")
+      headline = model.lash(pole)
+      expect_news(model, headline, mover, send(mover, ends_of(pole)))
+    }
   })
 }
