@@ -1,5 +1,6 @@
 import random
 import ./helpers { game_after }
+import ./referee { Referee }
 
 test "a new game shows the ground and the first level" {
   expect draw(Game(["ann", "bob"])) == """
@@ -39,5 +40,57 @@ test "every position of a game fits the screen, and shows each swaying joint" (s
     expect drawn.count("( )") == grid.all_joints.count(joint => {
       game.scaffold.has_joint(joint) and not game.scaffold.is_fixed(joint)
     })
+  }
+}
+
+// Reads the picture around a joint, `across` places to its right and `up` lines above it.
+fn drawn_near(lines: [Str], joint: Int, across: Int, up: Int, width: Int) -> Str {
+  at = 5 + 6 * (joint % 5) + across
+  lines[lines.size - 2 - 3 * (joint / 5) - up].slice(at, at + width) else " "
+}
+
+fn expected_joint(model: Referee, joint: Int) -> Text {
+  if joint < 5 { return "=O=" }
+  if model.owners.get(joint) is some(owner) { return "[{model.letter(owner)}]" }
+  if model.has_joint(joint) { "( )" } else { " + " }
+}
+
+fn expected_pole(model: Referee, pole: Pole, swaying: Str) -> Str {
+  if not model.poles.has(pole) {
+    return if pole.high < 5 { "=" } else { " " }
+  }
+
+  if model.motion.is_fixed[pole.low] and model.motion.is_fixed[pole.high] { "#" } else { swaying }
+}
+
+test "each joint and pole is drawn in its place, and sways just if the mechanics say so" (
+  seed: u32,
+) {
+  names: List<Text> = ["ann", "bob", "cy", "di"]
+  var rng = random.new(seed), game = Game(names), model = Referee(names)
+  while not model.is_over() {
+    played =
+      rng.choice(grid.all_poles.filter(pole => model.fits(pole))) else panic("the game is stuck")
+    _ = game.lash(game.turn, played)
+    _ = model.lash(played)
+
+    drawn = draw(game)
+    lines = drawn.lines()
+    joints_shown = 5 * min(model.height() + 2, 7)
+    expect lines.size == 3 * (joints_shown / 5) - 1
+    for joint in 0..joints_shown {
+      expect drawn_near(lines, joint, -1, 0, 3) == expected_joint(model, joint)
+    }
+
+    for pole in grid.all_poles.filter(pole => pole.high < joints_shown) {
+      (across, up, swaying) = match pole.high - pole.low {
+        1 => (3, 0, "-")
+        4 => (-2, 1, "\\")
+        5 => (0, 1, "|")
+        else => (2, 1, "/")
+      }
+
+      expect drawn_near(lines, pole.low, across, up, 1) == expected_pole(model, pole, swaying)
+    }
   }
 }

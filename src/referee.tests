@@ -17,7 +17,8 @@ pub fn name_of(joint: Int) -> Text { "{"abcde"[joint % 5..joint % 5 + 1]}{joint 
 
 pub fn ends_of(pole: Pole) -> Text { "{name_of(pole.low)} {name_of(pole.high)}" }
 
-fn Referee.height(self) -> Int {
+// The highest level that has a fixed joint.
+pub fn Referee.height(self) -> Int {
   (@motion.is_fixed.find_last_where(is_fixed => is_fixed) else panic("no ground")) / 5
 }
 
