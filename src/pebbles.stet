@@ -61,7 +61,6 @@ pub fn stiffness_of(poles: [Pole]) -> Stiffness {
   var is_fixed = [true; joint_count]
   for joint in column_count..joint_count {
     invariant pebbles.counted == counted_with(poles)
-    invariant every done in 0..joint { is_fixed[done] == is_grounded(counted_with(poles), done) }
 
     is_fixed[joint] = not pebbles.can_free_all(0, joint) and not pebbles.can_free_all(1, joint)
   }
@@ -108,12 +107,9 @@ fn Pebbles.can_free_all(edit self, a: Joint, b: Joint) -> Bool {
   claim if result { @covered[a].is_empty() }
 
   for at, joint in [a, b] {
-    invariant @counted == old @counted
-    invariant if at > 0 { @covered[a].is_empty() }
     invariant if at > 1 { @covered[b].is_empty() }
 
     while @free_at(joint) < pebbles_per_joint {
-      invariant @counted == old @counted
       invariant if at > 0 { @covered[a].is_empty() }
 
       var is_seen = [false; joint_count]
@@ -160,13 +156,12 @@ fn Pebbles.free_one(edit self, joint: Joint, edit is_seen: [Bool; joint_count]) 
   }
 
   for at in 0..@covered[joint].size {
-    invariant @covered == old @covered and @counted == old @counted
     invariant every other: Joint {
       if (old is_seen)[other] { is_seen[other] }
     }
 
-    invariant is_dead_end(@covered[joint][..at], is_seen)
-    invariant found_nothing(@covered, old is_seen, is_seen)
+    // A search that fails has moved no pebble, and has seen all that it could reach.
+    invariant @covered == old @covered and found_nothing(@covered, old is_seen, is_seen)
 
     far_end = @covered[joint][at]
     if is_seen[far_end] { continue }

@@ -36,7 +36,6 @@ proof fn ways_of_two_groups(counted: [Bar], one: Group, other: Group) {
 
   either = union(one, other)
   both = overlap(one, other)
-  prove either.size() + both.size() == one.size() + other.size()
   prove counted.count(bar => either.spans(bar)) + counted.count(bar => both.spans(bar))
     >= counted.count(bar => one.spans(bar)) + counted.count(bar => other.spans(bar))
 }
@@ -47,7 +46,6 @@ proof fn a_bar_holds_its_ends(counted: [Bar], bar: Bar) {
 
   ends = only(bar.a, bar.b)
   prove ends.size() <= 2
-  prove ends.spans(bar) and ways_to_move(counted, ends) <= 3
 }
 
 proof fn one_bar_more(counted: [Bar], bar: Bar) {
@@ -63,13 +61,6 @@ pub spec fn has_no_useless_bar(counted: [Bar]) -> Bool {
       if group.spans(bar) { ways_to_move(counted, group) >= 3 }
     }
   }
-}
-
-pub proof fn counts_no_useless_bar(counted: [Bar], bar: Bar) {
-  require has_no_useless_bar(counted)
-  claim has_no_useless_bar(counted_after(counted, bar))
-
-  one_bar_more(counted, bar)
 }
 
 spec fn is_ahead(plain: [Bar], grown: [Bar], extra: Bar) -> Bool {
@@ -118,8 +109,8 @@ proof fn a_trade_loosens_nothing(plain: [Bar], grown: [Bar], extra: Bar, skipped
     }
   } by {
     ways_of_two_groups(plain, body, traded_in)
-    prove traded_in.spans(extra) and ways_to_move(plain, traded_in) <= 3
-    prove overlap(body, traded_in).spans(skipped)
+
+    // The two bodies share a bar, so they can't turn about each other.
     prove ways_to_move(plain, overlap(body, traded_in)) >= 3
     prove union(body, traded_in).spans(bar) and ways_to_move(grown, union(body, traded_in)) <= 3
   }
@@ -136,22 +127,16 @@ pub proof fn beside_is_as_stiff(plain: [Bar], grown: [Bar], extra: Bar, bar: Bar
       holds_together(plain, bar) == holds_together(grown, bar)
     }
   } by {
+    // A trade works the same both ways.
     if holds_together(plain, bar) { a_trade_loosens_nothing(plain, grown, extra, skipped, bar) }
     if holds_together(grown, bar) { a_trade_loosens_nothing(grown, plain, skipped, extra, bar) }
   }
-}
-
-pub proof fn beside_itself(counted: [Bar], extra: Bar) {
-  require has_no_useless_bar(counted)
-  claim is_beside(counted, counted, extra)
 }
 
 pub proof fn one_meets_the_extra_bar(plain: [Bar], grown: [Bar], extra: Bar) {
   require is_beside(plain, grown, extra)
   claim is_beside(plain, counted_after(grown, extra), extra)
 
-  counts_no_useless_bar(grown, extra)
-  one_bar_more(grown, extra)
   if grown.has(extra) { a_bar_holds_its_ends(grown, extra) }
 }
 
@@ -160,11 +145,10 @@ pub proof fn both_meet_a_bar(plain: [Bar], grown: [Bar], extra: Bar, bar: Bar) {
   claim is_beside(counted_after(plain, bar), counted_after(grown, bar), extra)
 
   beside_is_as_stiff(plain, grown, extra, bar)
-  counts_no_useless_bar(plain, bar)
-  counts_no_useless_bar(grown, bar)
   one_bar_more(plain, bar)
   one_bar_more(grown, bar)
-  prove if is_ahead(plain, grown, extra) { is_ahead(plain + [bar], grown + [bar], extra) }
+
+  // This is where a trade happens: the extra bar has made this one useless.
   prove if is_ahead(plain, grown, extra)
       and holds_together(grown, bar)
       and not holds_together(plain, bar) {

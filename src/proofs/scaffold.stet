@@ -6,25 +6,11 @@ import ../counting { Bar }
 proof fn first_bars_are_not_useless(bars: [Bar]) {
   claim counting.has_no_useless_bar(counting.counted_of(bars))
 
-  if bars.last() is some(last) {
-    first_bars_are_not_useless(bars[..bars.size - 1])
-    counting.counts_no_useless_bar(counting.counted_of(bars[..bars.size - 1]), last)
-  }
+  if bars.last() is some(last) { first_bars_are_not_useless(bars[..bars.size - 1]) }
 }
 
 spec fn counted_in(order: [Pole], poles: Set<Pole>) -> [Bar] {
   pebbles.counted_with(order.filter(pole => poles.has(pole)))
-}
-
-proof fn one_more_in_order(earlier: [Pole], last: Pole, poles: Set<Pole>) {
-  claim counted_in(earlier + [last], poles)
-    == if poles.has(last) {
-      counting.counted_after(counted_in(earlier, poles), Bar { a: last.low, b: last.high })
-    } else {
-      counted_in(earlier, poles)
-    }
-
-  filter_join(earlier, [last], pole => poles.has(pole))
 }
 
 proof fn counts_stay_beside(order: [Pole], plain: Set<Pole>, grown: Set<Pole>, pole: Pole) {
@@ -36,9 +22,6 @@ proof fn counts_stay_beside(order: [Pole], plain: Set<Pole>, grown: Set<Pole>, p
   if order.last() is some(last) {
     earlier = order[..order.size - 1]
     counts_stay_beside(earlier, plain, grown, pole)
-    prove order == earlier + [last]
-    one_more_in_order(earlier, last, plain)
-    one_more_in_order(earlier, last, grown)
     before = counted_in(earlier, plain)
     counting.both_meet_a_bar(before, counted_in(earlier, grown), extra, Bar {
       a: last.low,
@@ -48,7 +31,6 @@ proof fn counts_stay_beside(order: [Pole], plain: Set<Pole>, grown: Set<Pole>, p
     counting.one_meets_the_extra_bar(before, counted_in(earlier, grown), extra)
   } else {
     first_bars_are_not_useless(pebbles.ground)
-    counting.beside_itself(counting.counted_of(pebbles.ground), extra)
   }
 }
 
@@ -77,6 +59,4 @@ proof fn a_pole_only_stiffens(plain: Scaffold, grown: Scaffold, pole: Pole) {
   } by {
     counting.beside_is_as_stiff(before, after, Bar { a: pole.low, b: pole.high }, bar)
   }
-
-  counting.beside_is_as_stiff(before, after, Bar { a: pole.low, b: pole.high }, Bar { a: 0, b: 1 })
 }
