@@ -44,9 +44,10 @@ test "every position of a game fits the screen, and shows each swaying joint" (s
 }
 
 // Reads the picture around a joint, `across` places to its right and `up` lines above it.
-fn drawn_near(lines: [Str], joint: Int, across: Int, up: Int, width: Int) -> Str {
+fn drawn_near(lines: [Str], joint: Int, across: Int, up: Int, width: Int) -> Text {
   at = 5 + 6 * (joint % 5) + across
-  lines[lines.size - 2 - 3 * (joint / 5) - up].slice(at, at + width) else " "
+  line = lines[lines.size - 2 - 3 * (joint / 5) - up].pad_end(at + width)  // Lines are trimmed.
+  Text(line[at..at + width])
 }
 
 fn expected_joint(model: Referee, joint: Int) -> Text {
