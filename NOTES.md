@@ -37,7 +37,8 @@
   can't win. If only one builder is left, that one wins whatever the score.
 - Builders who share the best score tie.
 - There's no passing, and no limit on a turn. But once a turn has taken five minutes, any other
-  builder at the site may `dismiss` the staller, which counts as leaving.
+  builder at the site may `dismiss` the staller, which counts as leaving. The five minutes begin
+  again with a new game, a move, or the leaving of the builder whose turn it was, and nothing else.
 - "Freedom left" counts the whole grid: 60 at first, two for each joint above the ground.
 - `sites` shows the first 20 sites that can be joined, by name.
 - A connection is closed after an hour without a line (a blank one will do), after a line of more

@@ -36,28 +36,60 @@ Then one brace, `d0 c1`, holds all of it still:
 
     bob lashed d0 c1 and captured c1 e1 b2 c2 d2 for 8 points!
 
-## What's proved, checked and tested
-**Proved,** with "fixed" meaning what the pebble game says:
+## What's proved and what's tested
+### Proved
+**The scaffold.** "Fixed" and "freedom" mean what Laman's count says: a group of n joints is rigid
+when 2n - 3 useful poles join them (src/counting.stet).
+- The pebble game gives just the count's answers, for any poles.
 - Which joints are fixed depends only on the poles present, and not on their order.
-- A move gives its builder exactly the joints that are fixed after it and weren't before. A captured
-  joint never changes hands.
-- A move is accepted just when the game isn't over, it's that seat's turn and the pole fits. One
-  that's refused changes nothing. Deciding whether a pole fits or a game is over, and finding a
-  player's seat, are only tested.
-- The turn is never with a builder who has left, while any builder remains.
+- No pole loosens a joint or removes more than one freedom. One that removes none fixes nothing, and
+  so captures nothing.
+
+**A game.**
+- The joints that have an owner are just those that are fixed above the ground. A move gives its
+  builder exactly the ones that it fixed, and a captured joint never changes hands.
+- A score is the sum of the levels of that builder's joints. The leaders are those present who have
+  the best score.
+- A game is over just when a joint on level 6 is fixed, or fewer than two builders are present.
+- After a move, or when the builder who has the turn leaves, the turn goes to the next builder who is
+  present. Leaving keeps the scaffold, the owners and the other builders as they were.
+
+**The sites and the hall.**
+- A move is accepted just when its sender's game is under way, it's their turn and the pole fits by
+  the rules above. It's played in their own seat.
+- The news of a move is made from just the joints whose owner changed, and the points by which the
+  mover's score rose. It goes once into the outbox of each builder at that site, unless they have
+  quit or fallen too far behind, and into nobody else's.
+- A command that's refused changes no site and no player, and no command changes any site but the one
+  that its sender is at or is joining.
+- A dismissal is granted just when another builder at the site has had the turn for five minutes, and
+  that's the builder who goes. The five minutes begin again with a new game, a move, or the leaving
+  of the builder whose turn it was, and with nothing else.
+- Each player is listed by just the site that they're at, and a site lasts until its last builder
+  goes. A game never waits for someone who has left it or disconnected.
 - Nobody opens two games in a row at a site. Each is opened by the builder nearest the front who
-  didn't open the last, and others who join or leave can't take that go away. The order of those
-  behind, and that a site is kept until its last builder goes, are only tested.
+  didn't open the last, and others who join or leave can't take that go away.
 
-**Checked on every move:** a pole that removes no freedom fixes nothing, and so captures nothing,
-and no pole loosens a fixed joint. If either failed, the move would be dropped and its sender
-disconnected.
+### Where the proofs stop
+- They're about calls that return. That the pebble search ends, and that nothing panics, are only
+  tested. A panic would drop that command and disconnect its sender.
+- They begin at the hall's methods, with a name, a command and a time. They take on trust that
+  Stet's `shared_state` keeps the hall unchanged from one of those calls to the next.
+- They end at the outbox, and say nothing of the words in it.
 
-**Only tested:**
-- That the pebble game is right about what can move. It's compared with a model that solves the
-  frame's equations of motion, on every frame in a small corner, on random frames and in whole games.
-- Scores, winners, the picture, and that there's always a move to play.
-- The server: names, sites, dismissing a staller, races between players, and 100 games at once.
+No rule of the game is left to a check at run time.
+
+### Only tested
+- That Laman's count, with the ground made of triangles, is right about what can move. The pebble
+  game is compared with a model that solves the frame's equations of motion, on every frame in a
+  small corner, on random frames and in whole games.
+- The words for captures, points, scores, turns and winners. Random games are played against the
+  server, and compared with a plain referee that uses that model.
+- The picture, whose every joint and pole is compared with the referee's in random games.
+- That there's always a move to play, and which reason a refusal gives.
+- The order of those behind the opener, and that a site which has closed remembers nothing.
+- Reading names and commands, passing on the right name and time, noticing a disconnection, sending
+  the outbox, races between players, and 100 games at once.
 
 ## The code
 | In src/ | What it has |
@@ -67,3 +99,6 @@ disconnected.
 | picture, news | what builders are shown |
 | command, site, hall | what they can type, one group of builders, and the state that all share |
 | talk, main | one connection, and the listener |
+| counting, hall_rules | the terms that the pebble game's claims and the hall's are written in |
+| proofs/ | lemmas |
+| mechanics.tests, referee.tests | plain models of what can move, and of a game |

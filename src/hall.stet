@@ -23,7 +23,8 @@ type Player { site: Name? = none, outbox: Outbox = Outbox {} }
 
 // A site lasts only while someone is at it, so there are never more sites than players.
 pub type Hall { players: Table<Name, Player> = Table(), sites: Table<Name, Site> = Table() }
-  // It stays in order. The two helpers that are left out each do part of a change.
+  // It stays in order. Two of those left out do just part of a change, and the last is only for
+  // shared_state's own upkeep.
   claim every method except [remove_from_site, act_at_site, visit_tables] {
     if (old self).is_in_order() { @is_in_order() }
   }
