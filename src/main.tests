@@ -341,6 +341,18 @@ test "the last opener goes to the back even after everyone has joined again" wit
   })
 }
 
+test "a builder who keeps coming and going can't get another disconnected" with scenarios {
+  with_server(() => {
+    _ = start_game("pagoda", ["ann", "bob"])
+
+    // This makes news faster than bob's connection carries it.
+    _ = send("ann", "leave\njoin pagoda\n".repeat(3000) + "leave")
+    expect not receive("bob").ends_with("Goodbye.\n")
+    expect send("ann", "join pagoda").contains("Builders here: bob, ann.")
+    expect_start("bob", ["bob", "ann"])
+  })
+}
+
 test "a site that has closed forgets who opened" with scenarios {
   with_server(() => {
     names: List<Str> = ["ann", "bob"]
