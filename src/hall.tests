@@ -38,6 +38,23 @@ fn Hall.try_to(edit self, name: Name, order: Command, now: MonotonicTime) {
   self = draft
 }
 
+fn Hall.take_step(edit self, name: Name, step: Step, edit now: MonotonicTime) {
+  var tx = Tx.for_test()
+  match step {
+    :join(place) => @try_to(name, :join(Name(place.name)), now)
+    :leave => @try_to(name, :leave, now)
+    :start => @try_to(name, :start, now)
+    :lash(choice) => @try_to(name, :lash(low_poles[choice % low_poles.size]), now)
+    :board => @try_to(name, :board, now)
+    :dismiss => @try_to(name, :dismiss, now)
+    :reconnect => {
+      @depart(edit tx, name, now)
+      expect @arrive(edit tx, name)
+    }
+    :dawdle => now += 5m
+  }
+}
+
 test "whatever players do, each is at just the site that lists them, and no game waits for a ghost" (
   steps: List<(Who, Step)>,
 ) {
@@ -48,21 +65,7 @@ test "whatever players do, each is at just the site that lists them, and no game
   state.try_to("ann", :start, now)
 
   for (who, step) in steps {
-    name = Name(who.name)
-    match step {
-      :join(place) => state.try_to(name, :join(Name(place.name)), now)
-      :leave => state.try_to(name, :leave, now)
-      :start => state.try_to(name, :start, now)
-      :lash(choice) => state.try_to(name, :lash(low_poles[choice % low_poles.size]), now)
-      :board => state.try_to(name, :board, now)
-      :dismiss => state.try_to(name, :dismiss, now)
-      :reconnect => {
-        state.depart(edit tx, name, now)
-        expect state.arrive(edit tx, name)
-      }
-      :dawdle => now += 5m
-    }
-
+    state.take_step(Name(who.name), step, edit now)
     for each in names {
       listed_at = state.sites.keys_where((_, site) => site.builders.has(each))
       expect listed_at.size <= 1 and listed_at.first() == state.players.at(each).site
@@ -75,6 +78,33 @@ test "whatever players do, each is at just the site that lists them, and no game
       expect position.contains("Game over.")
         or site.builders.any(builder => position.ends_with("It's {builder}'s turn."))
     }
+  }
+}
+
+type Routine = List<(Who, Step)> where it.size <= 20
+
+// ann's connection carries nothing, while the others repeat a routine for as long as it makes news.
+test "nothing that the others do can overflow a builder's outbox" (
+  routine: Routine,
+  has_started: Bool,
+) {
+  var state = Hall {}, tx = Tx.for_test(), now = Clock.monotonic()
+  names = Who.all.map(who => Name(who.name))
+  for name in names { expect state.arrive(edit tx, name) }
+  for name in names[..3] { state.try_to(name, :join("pagoda"), now) }
+  if has_started { state.try_to("ann", :start, now) }
+
+  loop {
+    waiting = state.players.at("ann").outbox.text.size
+    for (who, step) in routine.filter(((who, _)) => who != :ann) {
+      name = Name(who.name)
+      state.take_step(name, step, edit now)
+      for other in names[1..] { _ = state.take_outbox(other) }
+    }
+
+    outbox = state.players.at("ann").outbox
+    expect not outbox.is_last
+    if outbox.text.size == waiting { break }
   }
 }
 
