@@ -16,6 +16,7 @@
 7. A builder who leaves or stalls can't hold up everyone else's game.
 8. Nobody opens two games in a row at a site that has stayed open.
 9. When another builder leaves, or leaves and comes back, it never costs me my go at opening.
+10. No command of another player's can get me disconnected.
 
 ## Other rules that a player would notice
 - The scaffold rises as it stiffens: a pole may reach one level above the highest fixed joint.
@@ -40,6 +41,8 @@
   builder at the site may `dismiss` the staller, which counts as leaving. The five minutes begin
   again with a new game, a move, or the leaving of the builder whose turn it was, and nothing else.
 - "Freedom left" counts the whole grid: 60 at first, two for each joint above the ground.
-- `sites` shows the first 20 sites that can be joined, by name.
+- `sites` shows the first 20 sites, by name, that have room and no game under way.
+- While more than 32 KB of news is waiting for a builder, whoever tries to join their site is told
+  to try again in a moment.
 - A connection is closed after an hour without a line (a blank one will do), after a line of more
   than 256 bytes, or when more than 64 KB of news is waiting for it.

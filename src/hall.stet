@@ -11,6 +11,12 @@ import ./site { Site }
 
 // A player who falls further behind than this is disconnected.
 const max_outbox_size = 64 << 10
+
+// Nobody joins a site while a builder there is further behind than this. Without a join, the others
+// can make only a few pictures' worth of news before it's that builder's turn or they're alone, so
+// nobody can fill another's outbox.
+const max_backlog_for_joining = 32 << 10
+
 const max_listed_sites = 20
 const output_added = tasks.Notify.new()
 
@@ -134,9 +140,17 @@ fn Hall.join(edit self, edit tx: Tx, name: Name, site_name: Name, now: Monotonic
   claim if fails { @keeps_all(old self) } else { @is_after_joining(old self, name, site_name) }
 
   if @players.at(name).site is some(current) { fail refused("You're already at {current}.") }
+  if @sites.get(site_name) is some(site) and site.has_room() and @has_straggler(site) {
+    fail refused("A builder at that site is catching up on its news. Try again in a moment.")
+  }
+
   if not @sites.has(site_name) { @sites.put(site_name, Site(now)) }
   @act_at_site(edit tx, site_name, site => site.join(name))
   @players.at_to_edit(name).site = site_name
+}
+
+fn Hall.has_straggler(self, site: Site) -> Bool {
+  site.builders.any(name => @players.at(name).outbox.text.size > max_backlog_for_joining)
 }
 
 fn Hall.start(edit self, edit tx: Tx, name: Name, now: MonotonicTime) fails Refused {

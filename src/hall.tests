@@ -12,6 +12,23 @@ test "an outbox that isn't emptied stops growing, and ends the connection" {
   expect outbox.text.ends_with("x\nYou fell too far behind. Goodbye.\n")
 }
 
+test "a site can't be joined while a builder there is more than 32 KB behind" {
+  var state = Hall {}, tx = Tx.for_test()
+  now = Clock.monotonic()
+  for name in [Name("ann"), Name("bob"), Name("cy")] { expect state.arrive(edit tx, name) }
+  state.obey(edit tx, "ann", :join("pagoda"), now)
+  _ = state.take_outbox("ann")
+  state.tell(edit tx, "ann", "x".repeat(32_767))  // Its newline makes that just 32 KB.
+  state.obey(edit tx, "bob", :join("pagoda"), now)
+  expect state.obey(edit tx, "cy", :join("pagoda"), now) fails Refused {
+    why: "A builder at that site is catching up on its news. Try again in a moment.",
+  }
+
+  _ = state.take_outbox("ann")
+  state.obey(edit tx, "cy", :join("pagoda"), now)
+  expect state.sites.at("pagoda").builders == ["ann", "bob", "cy"]
+}
+
 test "a long list of sites is cut short" {
   var state = Hall {}, tx = Tx.for_test()
   for number in 10..33 {
@@ -137,6 +154,7 @@ test "however builders come and go, each game is played in the order of the line
   first_game: List<(Who, Visit)> = [(:ann, :join), (:bob, :join), (:cy, :join), (:ann, :start)]
 
   for (who, visit) in first_game + visits {
+    for each in Who.all { _ = state.take_outbox(Name(each.name)) }  // Everyone keeps up.
     name = Name(who.name)
     match visit {
       :join => {

@@ -46,7 +46,12 @@ spec fn Hall.keeps_players(self, before: Hall, but: Name?) -> Bool {
 }
 
 spec fn Hall.allows_joining(self, name: Name, site_name: Name) -> Bool {
-  @site_name_of(name) is none and if @sites.get(site_name) is some(site) { site.allows_joining() }
+  @site_name_of(name) is none
+    and if @sites.get(site_name) is some(site) {
+      site.allows_joining() and every builder in site.builders {
+        if @players.get(builder) is some(player) { player.outbox.text.size <= 32 << 10 }
+      }
+    }
 }
 
 // Whether this player is now the last in line at that site, and nobody else has moved.
