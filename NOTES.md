@@ -1,6 +1,14 @@
 # Notes
 
 ## Open questions about the spec
+- **Should a game that ends before its first pole count as opened?** Today it does, since it makes
+  no difference how the last game ended. So when it's bob's go, ann can send `start`, `leave`, `join`
+  and `start` at once, and lash the first pole of every game that's really played. That goes against
+  the spirit of rule 9. The alternative is to count a game as opened only once it has a pole.
+- **Should builders be able to keep a stranger out?** Today anyone may join a site that has room,
+  start its game, sit in a place there, or fill its screens by coming and going. `dismiss` only works
+  on a stalled turn, so the others can only move to another site. The alternatives are a limit on how
+  often a site is joined, or sites that are unlisted.
 - **Should the last opener keep a place that they rejoined at?** Say that ann opened and joined
   again, and the builders stand as bob, ann, cy. If bob leaves and comes back, ann is at the front,
   so the next game's order is cy, bob, ann, and she opens one game later than she would have. This
@@ -16,7 +24,7 @@
 7. A builder who leaves or stalls can't hold up everyone else's game.
 8. Nobody opens two games in a row at a site that has stayed open.
 9. When another builder leaves, or leaves and comes back, it never costs me my go at opening.
-10. No command of another player's can get me disconnected.
+10. While I keep reading, no command of another player's can get me disconnected.
 
 ## Other rules that a player would notice
 - The scaffold rises as it stiffens: a pole may reach one level above the highest fixed joint.
@@ -44,5 +52,6 @@
 - `sites` shows the first 20 sites, by name, that have room and no game under way.
 - While more than 32 KB of news is waiting for a builder, whoever tries to join their site is told
   to try again in a moment.
-- A connection is closed after an hour without a line (a blank one will do), after a line of more
-  than 256 bytes, or when more than 64 KB of news is waiting for it.
+- A connection is closed after an hour in which it sends nothing (a blank line will do), after a
+  line of more than 256 bytes, when it has been backed up for a minute, or when more than 64 KB of
+  news is waiting for it.

@@ -67,8 +67,11 @@ when 2n - 3 useful poles join them (src/counting.stet).
   of the builder whose turn it was, and with nothing else.
 - Each player is listed by just the site that they're at, and a site lasts until its last builder
   goes. A game never waits for someone who has left it or disconnected.
-- Nobody opens two games in a row at a site. Each is opened by the builder nearest the front who
-  didn't open the last, and others who join or leave can't take that go away.
+- Nobody opens two games in a row at a site that has stayed open. Each is opened by the builder
+  nearest the front who didn't open the last, and others who join or leave can't take that go away.
+  A game counts as opened when it starts, even if it's given up before the first pole.
+- A player who isn't at a site can join one just when it has room, has no game under way, and has no
+  builder with more than 32 KB of news waiting.
 
 ### Where the proofs stop
 - They're about calls that return. That the pebble search ends, and that nothing panics, are only
@@ -86,7 +89,9 @@ No rule of the game is left to a check at run time.
 - The words for captures, points, scores, turns and winners. Random games are played against the
   server, and compared with a plain referee that uses that model.
 - The picture, whose every joint and pole is compared with the referee's in random games.
+- Which joints are next to each other, and that the grid's list of poles leaves none out.
 - That there's always a move to play, and which reason a refusal gives.
+- That other players can't overflow a builder's outbox, and so get them disconnected.
 - The order of those behind the opener, and that a site which has closed remembers nothing.
 - Reading names and commands, passing on the right name and time, noticing a disconnection, sending
   the outbox, races between players, and 100 games at once.
