@@ -267,12 +267,24 @@ fn play_to_the_top(order: [Str]) {
   expect send(order[0], "board").contains("Game over.")
 }
 
+// Lashes a game's first pole, clear of the tower.
+fn lash_first(name: Str) {
+  expect send(name, "e0 e1").contains("{name} lashed e0 e1.\n")
+}
+
+// Starts a game at pagoda, and has the first of these builders lash a pole.
+fn open_game(names: [Str]) {
+  _ = start_game("pagoda", names)
+  lash_first(names[0])
+  for name in names[1..] { _ = receive(name) }
+}
+
 test "an opener who gives up and joins again doesn't open the rematch" with scenarios {
   with_server(() => {
-    _ = start_game("pagoda", ["ann", "bob"])
-    _ = send("ann", "a0 a1")
+    open_game(["ann", "bob"])
     _ = rejoin("ann")
     expect_start("ann", ["bob", "ann"])
+    lash_first("bob")
     _ = rejoin("bob")
     expect_start("bob", ["ann", "bob"])
   })
@@ -280,7 +292,7 @@ test "an opener who gives up and joins again doesn't open the rematch" with scen
 
 test "a builder who gives up and joins again can open the rematch" with scenarios {
   with_server(() => {
-    _ = start_game("pagoda", ["ann", "bob"])
+    open_game(["ann", "bob"])
     _ = rejoin("bob")
     expect_start("bob", ["bob", "ann"])
   })
@@ -288,7 +300,7 @@ test "a builder who gives up and joins again can open the rematch" with scenario
 
 test "the last opener is known by name after disconnecting" with scenarios {
   with_server(() => {
-    _ = start_game("pagoda", ["ann", "bob"])
+    open_game(["ann", "bob"])
     close("ann")
     expect receive("bob").starts_with("ann left.")
     expect send("again", "ANN\njoin pagoda").contains("Builders here: bob, ann.")
@@ -298,7 +310,7 @@ test "the last opener is known by name after disconnecting" with scenarios {
 
 test "when the opener goes home, the next builder opens, and so on in turn" with scenarios {
   with_server(() => {
-    _ = start_game("pagoda", ["ann", "bob", "cy"])
+    open_game(["ann", "bob", "cy"])
     _ = send("ann", "leave")
     play_to_the_top(["bob", "cy"])
     expect_start("cy", ["bob", "cy"])
@@ -309,7 +321,7 @@ test "when the opener goes home, the next builder opens, and so on in turn" with
 
 test "neither a refused start nor a newcomer takes a builder's go at opening" with scenarios {
   with_server(() => {
-    _ = start_game("pagoda", ["ann", "bob"])
+    open_game(["ann", "bob"])
     _ = send("ann", "leave")
     _ = receive("bob")
     expect send("bob", "start") == "A game needs 2 to 4 builders.\n"
@@ -321,7 +333,10 @@ test "neither a refused start nor a newcomer takes a builder's go at opening" wi
 
 test "an opener who was dismissed joins again at the back" with scenarios {
   with_server(() => {
-    _ = start_game("pagoda", ["ann", "bob", "cy"])
+    open_game(["ann", "bob", "cy"])
+    _ = send("bob", "a0 a1")
+    _ = send("cy", "b0 b1")
+    _ = receive("bob")
     wait(5m)
     expect send("bob", "dismiss").starts_with("bob dismissed ann")
     _ = send("cy", "leave")
@@ -334,7 +349,7 @@ test "an opener who was dismissed joins again at the back" with scenarios {
 
 test "the last opener goes to the back even after everyone has joined again" with scenarios {
   with_server(() => {
-    _ = start_game("pagoda", ["ann", "bob"])
+    open_game(["ann", "bob"])
     _ = rejoin("ann")
     expect rejoin("bob").contains("Builders here: ann, bob.")
     expect_start("bob", ["bob", "ann"])
@@ -356,7 +371,7 @@ test "a builder who keeps coming and going can't get another disconnected" with 
 test "a site that has closed forgets who opened" with scenarios {
   with_server(() => {
     names: List<Str> = ["ann", "bob"]
-    _ = start_game("pagoda", names)
+    open_game(names)
     for name in names { _ = send(name, "leave") }
     for name in names { _ = send(name, "join pagoda") }
     expect_start("ann", names)
