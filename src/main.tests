@@ -389,6 +389,117 @@ test "builders who start a rematch at once pass the first move on just once" wit
   })
 }
 
+// The builders join in this order and play a whole game, which the first of them opens.
+fn play_first_game(names: [Str]) {
+  _ = start_game("pagoda", names)
+  play_to_the_top(names)
+}
+
+test "starting a game and giving it up doesn't take another builder's go" with scenarios {
+  with_server(() => {
+    play_first_game(["ann", "bob"])
+    news = send("ann", "start\nleave\njoin pagoda\nstart")
+    expect news.count("A new game!") == 2 and news.ends_with("\nIt's bob's turn.\n")
+    board = send("ann", "board")
+    expect board.contains("[A] bob 0\n") and board.contains("[B] ann 0\n")
+  })
+}
+
+test "nor does starting games and disconnecting, again and again" with scenarios {
+  with_server(() => {
+    play_first_game(["ann", "bob"])
+    connections: List<Str> = ["ann", "second", "third", "fourth"]
+    for at in 0..3 {
+      expect send(connections[at], "start").contains("A new game!")
+      close(connections[at])
+      expect receive("bob").contains("ann left.")
+      expect send(connections[at + 1], "ann\njoin pagoda").contains("Builders here: bob, ann.")
+    }
+
+    expect_start("fourth", ["bob", "ann"])
+  })
+}
+
+test "a site whose only game had no pole has no last opener" with scenarios {
+  with_server(() => {
+    sign_in(["ann", "bob"])
+    _ = send("ann", "join pagoda")
+    _ = send("bob", "join pagoda")
+    expect_start("bob", ["ann", "bob"])
+    _ = rejoin("bob")
+    expect_start("bob", ["ann", "bob"])
+  })
+}
+
+test "one pole opens a game, even if it's then given up" with scenarios {
+  with_server(() => {
+    play_first_game(["ann", "bob"])
+    expect_start("ann", ["bob", "ann"])
+    expect send("bob", "a0 a1").contains("bob lashed a0 a1.")
+    _ = rejoin("ann")
+    expect_start("ann", ["ann", "bob"])
+  })
+}
+
+test "a refused move doesn't open a game" with scenarios {
+  with_server(() => {
+    play_first_game(["ann", "bob"])
+    expect_start("ann", ["bob", "ann"])
+    expect send("bob", "a1 a2").ends_with("That's too high. Poles can reach level 1 for now.\n")
+    _ = rejoin("ann")
+    expect_start("ann", ["bob", "ann"])
+  })
+}
+
+test "a builder stays due when both of the others give up before the first pole" with scenarios {
+  with_server(() => {
+    play_first_game(["ann", "bob", "cy"])
+    expect_start("ann", ["bob", "cy", "ann"])
+    for name in ["ann", "cy"] { _ = send(name, "leave") }
+    for name in ["ann", "cy"] { _ = send(name, "join pagoda") }
+    expect_start("cy", ["bob", "ann", "cy"])
+  })
+}
+
+test "a builder who is handed the first move opens that game" with scenarios {
+  with_server(() => {
+    play_first_game(["ann", "bob", "cy"])
+    expect_start("ann", ["bob", "cy", "ann"])
+    _ = send("bob", "leave")
+    play_to_the_top(["cy", "ann"])
+    _ = send("bob", "join pagoda")
+    expect_start("bob", ["ann", "bob", "cy"])
+  })
+}
+
+test "a last opener who is handed the first move opens again, but not a third time" with scenarios {
+  with_server(() => {
+    play_first_game(["ann", "bob"])
+    _ = rejoin("ann")
+    sign_in(["cy"])
+    _ = send("cy", "join pagoda")
+    expect_start("cy", ["bob", "ann", "cy"])
+    _ = send("bob", "leave")
+    expect receive("ann").ends_with("\nIt's ann's turn.\n")
+    play_to_the_top(["ann", "cy"])
+    _ = send("bob", "join pagoda")
+    expect_start("bob", ["cy", "bob", "ann"])
+  })
+}
+
+test "a first pole that races with the other builder's leaving counts just if it's accepted"
+    with scenarios {
+  with_server(() => {
+    play_first_game(["ann", "bob"])
+    expect_start("ann", ["bob", "ann"])
+    racers: List<(Str, Str)> = [("ann", "leave"), ("bob", "a0 a1")]
+    replies = simulate(only: [], () => tasks.map(racers, ((name, line)) => send(name, line)))
+    _ = send("ann", "join pagoda")
+    is_opened = replies[1].contains("bob lashed a0 a1.")
+    expect_start("ann", if is_opened { ["ann", "bob"] } else { ["bob", "ann"] })
+  })
+}
+
 // Checks that everyone who is present has been sent this news, and then the referee's position.
 fn expect_news(model: Referee, headline: Str, reader: Str, news: Str) {
   expect news.starts_with("{headline}\n") and news.ends_with("\n{model.status()}\n")
