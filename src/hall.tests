@@ -1,5 +1,5 @@
 import ./grid { Pole }
-import ./helpers { poles_of, tower }
+import ./helpers { pole_of, poles_of, tower }
 
 test "an outbox that isn't emptied stops growing, and ends the connection" {
   var state = Hall {}, tx = Tx.for_test()
@@ -125,27 +125,41 @@ test "nothing that the others do can overflow a builder's outbox" (
   }
 }
 
-type Visit = join | leave | reconnect | rejoin | start | dismiss | finish
+type Visit = join | leave | reconnect | rejoin | start | dismiss | lash | blunder | finish
 type Visits = List<(Who, Visit)> where it.size <= 40
 
-// A plain model of one site. No pole is lashed until `finish`, so the front builder has the turn.
-type Line { names: List<Name> = [], opener: Name? = none, is_playing: Bool = false }
+const tower_poles: List<Pole> = poles_of(tower)
+
+// A plain model of one site, whose games all build the tower. `turns` has the builders of the game
+// that's under way, from the one whose turn it is.
+type Line { names: List<Name> = [], opener: Name? = none, turns: List<Name> = [], poles: Int = 0 }
+
+fn Line.is_playing(self) -> Bool { @turns.size >= 2 and @poles < tower_poles.size }
 
 fn Line.join(edit self, name: Name) {
-  if not @is_playing and @names.size < 4 { @names.push_unique(name) }
+  if not @is_playing() and @names.size < 4 { @names.push_unique(name) }
 }
 
 fn Line.leave(edit self, name: Name) {
   @names.retain(other => other != name)
-  if @names.size < 2 { @is_playing = false }
+  @turns.retain(other => other != name)
   if @names.is_empty() { @opener = none }
 }
 
 fn Line.start(edit self, starter: Name) {
-  if @is_playing or @names.size < 2 or not @names.has(starter) { return }
+  if @is_playing() or @names.size < 2 or not @names.has(starter) { return }
   if @names[0] == @opener { @names.push(@names.remove(0)) }
-  @opener = @names[0]
-  @is_playing = true
+  @turns = @names
+  @poles = 0
+}
+
+// The builder who has the turn lashes the next pole, both in the hall and in the model.
+fn Line.lash(edit self, edit state: Hall, now: MonotonicTime) {
+  var tx = Tx.for_test()
+  state.obey(edit tx, @turns[0], :lash(tower_poles[@poles]), now)
+  if @poles == 0 { @opener = @turns[0] }
+  @poles += 1
+  @turns.push(@turns.remove(0))
 }
 
 test "however builders come and go, each game is played in the order of the line" (visits: Visits) {
@@ -183,22 +197,18 @@ test "however builders come and go, each game is played in the order of the line
       :dismiss => {
         now += 5m
         state.try_to(name, :dismiss, now)
-        if line.is_playing and line.names[1..].has(name) { line.leave(line.names[0]) }
+        if line.is_playing() and line.turns[1..].has(name) { line.leave(line.turns[0]) }
       }
-      :finish => if line.is_playing {
-        for turn, pole in poles_of(tower) {
-          state.obey(edit tx, line.names[turn % line.names.size], :lash(pole), now)
-        }
-
-        line.is_playing = false
-      }
+      :lash => if line.is_playing() { line.lash(edit state, now) }
+      :blunder => state.try_to(name, :lash(pole_of("a0 b0")), now)  // It's always refused.
+      :finish => while line.is_playing() { line.lash(edit state, now) }
     }
 
     expect state.sites.has("pagoda") == not line.names.is_empty()
     site = state.sites.get("pagoda") else continue
     expect site.builders == line.names
-    if line.is_playing {
-      expect site.position().ends_with("It's {line.names[0]}'s turn.")
+    if line.is_playing() {
+      expect site.position().ends_with("It's {line.turns[0]}'s turn.")
     }
   }
 }

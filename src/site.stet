@@ -26,8 +26,8 @@ pub type Site {
       }
   }
 
-  // Only a new game changes who opened last.
-  claim every method except [start] { @last_opener() == (old self).last_opener() }
+  // Only a pole changes who opened last.
+  claim every method except [lash] { @last_opener() == (old self).last_opener() }
 
   // Whatever the others do, the builder who is due to open stays so until they open or leave.
   claim every method {
@@ -45,6 +45,10 @@ pub spec fn Site.is_turn_of(self, name: Name) -> Bool {
 
 fn Site.is_playing(self) -> Bool { @game is some(game) and not game.is_over() }
 
+spec fn Site.awaits_first_pole(self) -> Bool {
+  @game is some(game) and not game.is_over() and game.scaffold.poles.is_empty()
+}
+
 fn Site.last_opener(self) -> Str? { (try @game).builders[0].name }
 
 // Returns the builder nearest the front who didn't open the last game.
@@ -57,6 +61,7 @@ pub spec fn Site.allows_joining(self) -> Bool { not @is_playing() and @builders.
 pub spec fn Site.is_after_joining(self, before: Site, name: Name) -> Bool {
   @builders == before.builders + [name]
     and identical(@game, before.game)
+    and @last_opener() == before.last_opener()
     and @turn_began == before.turn_began
 }
 
@@ -77,6 +82,7 @@ pub fn Site.join(edit self, name: Name) -> Text fails Refused {
 // starts again if the turn was theirs.
 pub spec fn Site.is_after_leaving(self, before: Site, name: Name, now: MonotonicTime) -> Bool {
   @builders == before.builders.filter(other => other != name)
+    and @last_opener() == before.last_opener()
     and @turn_began == (if before.is_turn_of(name) { now } else { before.turn_began })
     and if before.game is some(was) and not was.is_over() {
       @game is some(game) and any seat: Seat {
@@ -105,11 +111,12 @@ pub fn Site.leave(edit self, name: Name, now: MonotonicTime) -> Text {
 
 pub spec fn Site.allows_start(self) -> Bool { not @is_playing() and @builders.size >= 2 }
 
-// Whether a game has begun on bare ground, in the order that the same builders now stand in. Nobody
-// opens two games in a row, and nobody is passed over.
+// Whether a game has begun on bare ground, in the order that the same builders now stand in. The
+// turn is with the builder who was due, and never with the last opener.
 pub spec fn Site.is_after_start(self, before: Site, now: MonotonicTime) -> Bool {
-  @last_opener() != before.last_opener()
-    and @last_opener() == before.due_to_open()
+  @last_opener() == before.last_opener()
+    and (before.due_to_open() is some(due) and @is_turn_of(due))
+    and not (before.last_opener() is some(opener) and @is_turn_of(Name(opener)))
     and is_permutation(@builders, before.builders)
     and @turn_began == now
     and @game is some(game)
@@ -139,7 +146,8 @@ pub spec fn Site.allows_move(self, name: Name, pole: Pole) -> Bool {
   @is_turn_of(name) and @game is some(game) and game.scaffold.fits(pole)
 }
 
-// Whether the pole was played in this builder's own seat, and the next turn's clock has started.
+// Whether the pole was played in this builder's own seat, and the next turn's clock has started. If
+// it was the first, they have opened the game.
 pub spec fn Site.is_after_move(
   self,
   before: Site,
@@ -148,6 +156,7 @@ pub spec fn Site.is_after_move(
   now: MonotonicTime,
 ) -> Bool {
   @builders == before.builders
+    and @last_opener() == (if before.awaits_first_pole() { name[..] } else { before.last_opener() })
     and @turn_began == now
     and before.game is some(was)
     and @game is some(game)
@@ -166,6 +175,11 @@ pub fn Site.lash(edit self, name: Name, pole: Pole, now: MonotonicTime) -> Text 
   claim succeeds == (old self).allows_move(name, pole)
   claim if fails { identical(self, old self) } else { @is_after_move(old self, name, pole, now) }
   claim if succeeds { @is_news_of_move(old self, name, pole, result) }
+
+  // Nobody opens twice in a row, unless the builder who was to begin has left.
+  claim if succeeds and (old self).awaits_first_pole() and name == (old self).last_opener() {
+    @game is some(game) and game.builders[0].has_left
+  }
 
   edit game = @game else fail no_game_yet()
 
