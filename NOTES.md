@@ -1,10 +1,6 @@
 # Notes
 
 ## Open questions about the spec
-- **Should a game that ends before its first pole count as opened?** Today it does, since it makes
-  no difference how the last game ended. So when it's bob's go, ann can send `start`, `leave`, `join`
-  and `start` at once, and lash the first pole of every game that's really played. That goes against
-  the spirit of rule 9. The alternative is to count a game as opened only once it has a pole.
 - **Should builders be able to keep a stranger out?** Today anyone may join a site that has room,
   start its game, sit in a place there, or fill its screens by coming and going. `dismiss` only works
   on a stalled turn, so the others can only move to another site. The alternatives are a limit on how
@@ -22,8 +18,11 @@
 5. My score is the sum of the heights of the joints that I captured.
 6. Nobody plays out of turn, and a move that's refused changes nothing.
 7. A builder who leaves or stalls can't hold up everyone else's game.
-8. Nobody opens two games in a row at a site that has stayed open.
-9. When another builder leaves, or leaves and comes back, it never costs me my go at opening.
+8. At a site that has stayed open, no game starts with the turn of the builder who last lashed a
+   first pole there. So nobody opens two games in a row, unless the turn passes to them because the
+   builder who had it left or was dismissed before the first pole.
+9. When I'm due to open, I stay due until I lash a game's first pole or leave the site, however the
+   others come, go and start games. Being dismissed counts as leaving.
 10. While I keep reading, no command of another player's can get me disconnected.
 
 ## Other rules that a player would notice
@@ -37,9 +36,15 @@
 - Any builder at a site may start its game. Nobody can join or watch while it's under way.
 - The builders at a site stand in the order that "Builders here" shows. Whoever joins, or joins
   again, goes to the back.
-- When a game starts, the builder at the front goes to the back if they opened that site's last
-  game. The game is played in that order, lettered from A. It makes no difference how the last game
-  ended or who types `start`, and a refused `start` changes nothing.
+- A game is opened by the builder who lashes its first pole, whatever their letter. From that move
+  on they are the site's last opener, however the game ends. A game that ends with no pole wasn't
+  opened, so the last opener stays who it was, or nobody. A refused move isn't a pole.
+- The builder who is due to open is the one nearest the front who isn't the last opener.
+- When a game starts, the builder at the front goes to the back if they are the last opener. The
+  game is played in that order, lettered from A, and the order stays if the game is given up. It
+  makes no difference who types `start`, and a refused `start` changes nothing.
+- If the builder who has the turn leaves or is dismissed before the first pole, the turn passes to
+  the next builder, even if that's the last opener.
 - The last opener is known by name, also after disconnecting. A site that everyone has left
   remembers nothing.
 - A builder who leaves or disconnects can't come back to that game. They keep their joints, but

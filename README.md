@@ -18,7 +18,8 @@ are no passwords, and nothing is saved.
   level above the highest fixed joint, so the scaffold rises as it stiffens.
 - You capture every joint that your pole fixes to the ground, and each scores its level.
 - The game ends when a joint on level 6 is fixed, and the highest score wins.
-- Type `start` to play again. The first move passes on with each game at a site.
+- Type `start` to play again. Whoever lashes a game's first pole has opened it, and the next game at
+  that site starts with someone else's turn. A game that's given up with no pole doesn't count.
 
 This is the position after `a0 a1`, `b0 a1`, `a1 b2`, `b2 c2`, `c2 d2`, `d2 e1`, `b2 c1`, `c1 c2`,
 `c1 d2`, `c0 c1` and `e0 e1`. Thin poles and `( )` joints sway, and `#` poles are fixed.
@@ -67,9 +68,12 @@ when 2n - 3 useful poles join them (src/counting.stet).
   of the builder whose turn it was, and with nothing else.
 - Each player is listed by just the site that they're at, and a site lasts until its last builder
   goes. A game never waits for someone who has left it or disconnected.
-- Nobody opens two games in a row at a site that has stayed open. Each is opened by the builder
-  nearest the front who didn't open the last, and others who join or leave can't take that go away.
-  A game counts as opened when it starts, even if it's given up before the first pole.
+- A site's last opener is whoever last lashed a game's first pole there. Nothing else changes that
+  while the site stays open: not a start, a refused move, or anyone's coming or going.
+- A game starts with the turn of the builder who is due, the one nearest the front who isn't the last
+  opener. Whoever is due stays so until they lash a first pole or leave, whatever the others do.
+- Nobody opens two games in a row at a site that has stayed open, unless the builder who was to begin
+  the second left or was dismissed before its first pole.
 - A player who isn't at a site can join one just when it has room, has no game under way, and has no
   builder with more than 32 KB of news waiting.
 

@@ -3,14 +3,16 @@
 part proofs/site
 
 import ./command { Name, Refused, refused }
-import ./game { Game, Move, Seat, max_builders, min_builders }
+import ./game { Builder, Game, Move, Seat, max_builders, min_builders }
 import ./grid { Pole }
 import ./news
 
 // `builders` are the players who are here now, and `game` is the latest, which may be over.
+// `last_opener` is whoever last lashed a game's first pole here, and may have left since.
 pub type Site {
   pub readonly builders: List<Name> = [],
   game: Game? = none,
+  last_opener: Name? = none,
   turn_began: MonotonicTime,
 }
   claim @builders.size <= max_builders and @builders.all_distinct(name => name)
@@ -26,13 +28,21 @@ pub type Site {
       }
   }
 
+  // Until the first pole, the builders stand in the order of their seats, and the turn is with the
+  // one at the front. The first seat isn't the last opener's.
+  claim if @game is some(game) and not game.is_over() and game.scaffold.poles.is_empty() {
+    @builders == names_present(game.builders)
+      and (every seat in 0..game.turn { game.builders[seat].has_left })
+      and game.builders[0].name != @last_opener
+  }
+
   // Only a pole changes who opened last.
-  claim every method except [lash] { @last_opener() == (old self).last_opener() }
+  claim every method except [lash] { @last_opener == old @last_opener }
 
   // Whatever the others do, the builder who is due to open stays so until they open or leave.
   claim every method {
     if (old self).due_to_open() is some(due) and @builders.has(due) {
-      @due_to_open() == due or @last_opener() == due
+      @due_to_open() == due or @last_opener == due
     }
   }
 
@@ -45,14 +55,16 @@ pub spec fn Site.is_turn_of(self, name: Name) -> Bool {
 
 fn Site.is_playing(self) -> Bool { @game is some(game) and not game.is_over() }
 
+spec fn names_present(builders: [Builder]) -> [Text] {
+  builders.filter(builder => not builder.has_left).map(builder => builder.name)
+}
+
 spec fn Site.awaits_first_pole(self) -> Bool {
   @game is some(game) and not game.is_over() and game.scaffold.poles.is_empty()
 }
 
-fn Site.last_opener(self) -> Str? { (try @game).builders[0].name }
-
-// Returns the builder nearest the front who didn't open the last game.
-spec fn Site.due_to_open(self) -> Name? { @builders.first_where(name => name != @last_opener()) }
+// Returns the builder nearest the front who isn't the last opener.
+spec fn Site.due_to_open(self) -> Name? { @builders.first_where(name => name != @last_opener) }
 
 pub fn Site.has_room(self) -> Bool { @builders.size < max_builders and not @is_playing() }
 
@@ -61,7 +73,7 @@ pub spec fn Site.allows_joining(self) -> Bool { not @is_playing() and @builders.
 pub spec fn Site.is_after_joining(self, before: Site, name: Name) -> Bool {
   @builders == before.builders + [name]
     and identical(@game, before.game)
-    and @last_opener() == before.last_opener()
+    and @last_opener == before.last_opener
     and @turn_began == before.turn_began
 }
 
@@ -82,7 +94,7 @@ pub fn Site.join(edit self, name: Name) -> Text fails Refused {
 // starts again if the turn was theirs.
 pub spec fn Site.is_after_leaving(self, before: Site, name: Name, now: MonotonicTime) -> Bool {
   @builders == before.builders.filter(other => other != name)
-    and @last_opener() == before.last_opener()
+    and @last_opener == before.last_opener
     and @turn_began == (if before.is_turn_of(name) { now } else { before.turn_began })
     and if before.game is some(was) and not was.is_over() {
       @game is some(game) and any seat: Seat {
@@ -96,13 +108,15 @@ pub spec fn Site.is_after_leaving(self, before: Site, name: Name, now: Monotonic
 pub fn Site.leave(edit self, name: Name, now: MonotonicTime) -> Text {
   claim @is_after_leaving(old self, name, now)
 
-  proof first_stays_first(@builders, name, @last_opener())
+  proof first_stays_first(@builders, name, @last_opener)
   @builders.retain(builder => builder != name)
+  prove @builders.size <= max_builders and @builders.all_distinct(each => each)
   if edit @game is some(game) and not game.is_over() {
     seat = seat_of(game, name)
     if seat == game.turn { @turn_began = now }
+    spec seated = game.builders
     game.leave(seat)
-    prove @last_opener() == (old self).last_opener()
+    proof leaving_keeps_the_order(old @builders, seated, game.builders, name)
     return "{name} left.\n{news.of_position(game)}"
   }
 
@@ -114,9 +128,9 @@ pub spec fn Site.allows_start(self) -> Bool { not @is_playing() and @builders.si
 // Whether a game has begun on bare ground, in the order that the same builders now stand in. The
 // turn is with the builder who was due, and never with the last opener.
 pub spec fn Site.is_after_start(self, before: Site, now: MonotonicTime) -> Bool {
-  @last_opener() == before.last_opener()
+  @last_opener == before.last_opener
     and (before.due_to_open() is some(due) and @is_turn_of(due))
-    and not (before.last_opener() is some(opener) and @is_turn_of(Name(opener)))
+    and not (before.last_opener is some(opener) and @is_turn_of(opener))
     and is_permutation(@builders, before.builders)
     and @turn_began == now
     and @game is some(game)
@@ -136,7 +150,7 @@ pub fn Site.start(edit self, now: MonotonicTime) -> Text fails Refused {
   }
 
   // The last opener may have left, or joined again further back, and then the front is already due.
-  if @builders[0] == @last_opener() { @builders = @builders[1..] + @builders[..1] }
+  if @builders[0] == @last_opener { @builders = @builders[1..] + @builders[..1] }
   @game = Game(@builders.map(name => Text(name)))
   @turn_began = now
   "A new game! Lash a pole by naming its ends, as in: a0 b1\n{@position()}"
@@ -156,7 +170,7 @@ pub spec fn Site.is_after_move(
   now: MonotonicTime,
 ) -> Bool {
   @builders == before.builders
-    and @last_opener() == (if before.awaits_first_pole() { name[..] } else { before.last_opener() })
+    and @last_opener == (if before.awaits_first_pole() { name } else { before.last_opener })
     and @turn_began == now
     and before.game is some(was)
     and @game is some(game)
@@ -177,7 +191,7 @@ pub fn Site.lash(edit self, name: Name, pole: Pole, now: MonotonicTime) -> Text 
   claim if succeeds { @is_news_of_move(old self, name, pole, result) }
 
   // Nobody opens twice in a row, unless the builder who was to begin has left.
-  claim if succeeds and (old self).awaits_first_pole() and name == (old self).last_opener() {
+  claim if succeeds and (old self).awaits_first_pole() and name == old @last_opener {
     @game is some(game) and game.builders[0].has_left
   }
 
@@ -185,10 +199,13 @@ pub fn Site.lash(edit self, name: Name, pole: Pole, now: MonotonicTime) -> Text 
 
   // Someone who joined after the last game has no seat in it.
   if game.is_over() { fail refused(news.of_refusal(game, :game_over)) }
+  proof first_present(game.builders, game.turn)
+  is_first_pole = game.scaffold.poles.is_empty()
   move = game.lash(seat_of(game, name), pole) catch refusal {
     fail refused(news.of_refusal(game, refusal))
   }
 
+  if is_first_pole { @last_opener = name }
   @turn_began = now
   news.of_turn(name, pole, move, game)
 }

@@ -1,8 +1,45 @@
 // Why another builder's leaving doesn't change who is due to open.
 part of site
 
-proof fn first_stays_first(names: [Name], gone: Name, opener: Str?) {
+proof fn first_stays_first(names: [Name], gone: Name, opener: Name?) {
   claim if names.first_where(name => name != opener) is some(due) and due != gone {
     names.filter(name => name != gone).first_where(name => name != opener) == due
+  }
+}
+
+proof fn leaving_keeps_the_order(names: [Name], before: [Builder], after: [Builder], gone: Name) {
+  require after.size == before.size
+  require every seat, was in before {
+    after[seat].name == was.name and after[seat].has_left == (was.has_left or was.name == gone)
+  }
+
+  claim if names == names_present(before) {
+    names.filter(name => name != gone) == names_present(after)
+  }
+
+  decreases before.size
+
+  if before.size > 0 and names == names_present(before) {
+    last = before.size - 1
+    rest = if before[last].has_left { names } else { names[..names.size - 1] }
+    prove rest == names_present(before[..last])
+    leaving_keeps_the_order(rest, before[..last], after[..last], gone)
+    prove rest.filter(name => name != gone) == names_present(after[..last])
+    prove names_present(after)
+      == names_present(after[..last]) + if after[last].has_left { [] } else { [after[last].name] }
+    if not before[last].has_left {
+      prove names[names.size - 1] == before[last].name
+      prove names.filter(name => name != gone)
+        == rest.filter(name => name != gone)
+          + if after[last].has_left { [] } else { [names[names.size - 1]] }
+    }
+  }
+}
+
+proof fn first_present(builders: [Builder], seat: Seat) {
+  require seat < builders.size
+  claim if not builders[seat].has_left
+      and (every earlier in 0..seat { builders[earlier].has_left }) {
+    names_present(builders).first() == builders[seat].name
   }
 }
