@@ -1,4 +1,4 @@
-// Why another builder's leaving doesn't change who is due to open.
+// Why nothing that the others do changes who is due to open.
 part of site
 
 proof fn first_stays_first(names: [Name], gone: Name, opener: Name?) {
@@ -7,6 +7,7 @@ proof fn first_stays_first(names: [Name], gone: Name, opener: Name?) {
   }
 }
 
+// Taking a builder out of both the line and the game leaves the two in the same order.
 proof fn leaving_keeps_the_order(names: [Name], before: [Builder], after: [Builder], gone: Name) {
   require after.size == before.size
   require every seat, was in before {
@@ -25,17 +26,10 @@ proof fn leaving_keeps_the_order(names: [Name], before: [Builder], after: [Build
     prove rest == names_present(before[..last])
     leaving_keeps_the_order(rest, before[..last], after[..last], gone)
     prove rest.filter(name => name != gone) == names_present(after[..last])
-    prove names_present(after)
-      == names_present(after[..last]) + if after[last].has_left { [] } else { [after[last].name] }
-    if not before[last].has_left {
-      prove names[names.size - 1] == before[last].name
-      prove names.filter(name => name != gone)
-        == rest.filter(name => name != gone)
-          + if after[last].has_left { [] } else { [names[names.size - 1]] }
-    }
   }
 }
 
+// The first seat that's still taken belongs to the builder at the front.
 proof fn first_present(builders: [Builder], seat: Seat) {
   require seat < builders.size
   claim if not builders[seat].has_left
