@@ -1,14 +1,7 @@
 # Notes
 
 ## Open questions about the spec
-- **Should builders be able to keep a stranger out?** Today anyone may join a site that has room,
-  start its game, sit in a place there, or fill its screens by coming and going. `dismiss` only works
-  on a stalled turn, so the others can only move to another site. The alternatives are a limit on how
-  often a site is joined, or sites that are unlisted.
-- **Should the last opener keep a place that they rejoined at?** Say that ann opened and joined
-  again, and the builders stand as bob, ann, cy. If bob leaves and comes back, ann is at the front,
-  so the next game's order is cy, bob, ann, and she opens one game later than she would have. This
-  isn't counted as costing her a go under rule 9, since she has just had one.
+None.
 
 ## Rules that must always hold
 1. A joint is captured once, by the move that first fixes it to the ground.
@@ -33,6 +26,8 @@
   drawn in a straight line.
 - A name, of a player or a site, is 1 to 16 ASCII letters or digits, and case is ignored. A player's
   name is free again when they disconnect.
+- Sites are public. Anyone may join one that has room, with no limit on how often, and none is
+  unlisted.
 - Any builder at a site may start its game. Nobody can join or watch while it's under way.
 - The builders at a site stand in the order that "Builders here" shows. Whoever joins, or joins
   again, goes to the back.
@@ -43,6 +38,8 @@
 - When a game starts, the builder at the front goes to the back if they are the last opener. The
   game is played in that order, lettered from A, and the order stays if the game is given up. It
   makes no difference who types `start`, and a refused `start` changes nothing.
+- The last opener keeps no place that they rejoined at. If they're at the front when a game starts,
+  they go to the back. Rule 9's promise is only to the builder who is due.
 - If the builder who has the turn leaves or is dismissed before the first pole, the turn passes to
   the next builder, even if that's the last opener.
 - The last opener is known by name, also after disconnecting. A site that everyone has left

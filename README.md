@@ -11,6 +11,8 @@ Everyone types `join pagoda` (any word names a site), and then one of them types
 a pole's two ends, as in `a0 b1`. `help` lists the commands, and `rules` explains the game. There
 are no passwords, and nothing is saved.
 
+Sites are public. Anyone may join one that has room, with no limit on how often, and none is unlisted.
+
 ## The game
 - The grid has columns a to e, and levels 0 (the ground) to 6. A pole joins two joints that are next
   to each other: across, up or diagonally.
