@@ -17,6 +17,10 @@ None.
 9. When I'm due to open, I stay due until I lash a game's first pole or leave the site, however the
    others come, go and start games. Being dismissed counts as leaving.
 10. While I keep reading, no command of another player's can get me disconnected.
+11. A computer builder plays by my rules: one pole on its own turn, which I could have lashed in its
+    place, and none was better by its kind's measure.
+12. A game is never left waiting for a computer builder, whoever comes or goes.
+13. No site, game or computer builder outlasts the last person there.
 
 ## Other rules that a player would notice
 - The scaffold rises as it stiffens: a pole may reach one level above the highest fixed joint.
@@ -24,7 +28,7 @@ None.
 - A game ends when a joint on the top level is fixed.
 - Exact angles never count. A joint that's lashed to two fixed joints is fixed even if the three are
   drawn in a straight line.
-- A name, of a player or a site, is 1 to 16 ASCII letters or digits, and case is ignored. A player's
+- A name, of a person or a site, is 1 to 16 ASCII letters or digits, and case is ignored. A person's
   name is free again when they disconnect.
 - Sites are public. Anyone may join one that has room, with no limit on how often, and none is
   unlisted.
@@ -42,8 +46,8 @@ None.
   they go to the back. Rule 9's promise is only to the builder who is due.
 - If the builder who has the turn leaves or is dismissed before the first pole, the turn passes to
   the next builder, even if that's the last opener.
-- The last opener is known by name, also after disconnecting. A site that everyone has left
-  remembers nothing.
+- The last opener is known by name, also after disconnecting. A site closes when its last person
+  goes, even during a game, and then remembers nothing.
 - A builder who leaves or disconnects can't come back to that game. They keep their joints, but
   can't win. If only one builder is left, that one wins whatever the score.
 - Builders who share the best score tie.
@@ -52,8 +56,26 @@ None.
   again with a new game, a move, or the leaving of the builder whose turn it was, and nothing else.
 - "Freedom left" counts the whole grid: 60 at first, two for each joint above the ground.
 - `sites` shows the first 20 sites, by name, that have room and no game under way.
-- While more than 32 KB of news is waiting for a builder, whoever tries to join their site is told
-  to try again in a moment.
+- While more than 32 KB of news is waiting for a builder, whoever tries to join their site, or to
+  hire there, is told to try again in a moment.
 - A connection is closed after an hour in which it sends nothing (a blank line will do), after a
   line of more than 256 bytes, when it has been backed up for a minute, or when more than 64 KB of
   news is waiting for it.
+
+### Computer builders
+- Any person at a site may `hire apprentice` or `hire master`. That's refused whenever a newcomer's
+  `join` would be, in the same words. The new builder takes one of the four places, at the back.
+- Its name is its kind, a hyphen, and the lowest number from 1 that none of that kind there has.
+- Any person at the site may `fire` it, except during a game. That counts as its leaving, but the
+  site hears only who fired it.
+- An apprentice lashes a pole that captures the most points. A master lashes one of the greatest
+  worth: the points that it captures, less the most that the next builder could then capture with
+  one pole. Nothing is subtracted if it ends the game.
+- Both consider every pole that a person could lash, and choose at random among the best.
+- It lashes one to two seconds after its turn begins, even with 50 sites playing against masters.
+  Nothing that's typed hurries it or puts it off, and nor does another builder's leaving.
+- It counts as a builder everywhere, and stays for the next game. It can be due to open, and be the
+  last opener, known by its name even after it's fired.
+- It never starts a game, dismisses anyone or leaves by itself. A `dismiss` on its turn is answered
+  as on anyone's, with the time that it has left.
+- A game goes on without a person who leaves or is dismissed, so long as another person is there.
