@@ -58,6 +58,28 @@ pub fn Referee.lash(edit self, pole: Pole) -> Text {
   if @motion.freedom < before.freedom { "{lashed}." } else { "{lashed}, which removed no freedom." }
 }
 
+// Returns the game after this pole, and the points that it captured.
+fn Referee.trying(self, pole: Pole) -> (Referee, Int) {
+  var after = copy self
+  _ = after.lash(pole)
+  (after, after.score(@waiting[0]) - @score(@waiting[0]))
+}
+
+pub fn Referee.choices(self) -> List<Pole> { grid.all_poles.filter(pole => @fits(pole)) }
+
+fn Referee.worth(self, kind: Str, pole: Pole) -> Int {
+  (after, points) = @trying(pole)
+  if kind == "apprentice" or after.is_over() { return points }
+  points - (after.choices().map(reply => after.trying(reply).1).max() else panic("no reply"))
+}
+
+// The poles that an "apprentice" or a "master" may choose from.
+pub fn Referee.best_poles(self, kind: Str) -> List<Pole> {
+  rated = @choices().map(pole => (pole, @worth(kind, pole)))
+  best = rated.map(((_, worth)) => worth).max()
+  rated.filter(((_, worth)) => worth == best).map(((pole, _)) => pole)
+}
+
 pub fn Referee.leave(edit self, name: Str) { @waiting.retain(other => other != name) }
 
 fn points_text(points: Int) -> Text {
