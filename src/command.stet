@@ -1,4 +1,5 @@
 // What a player can type. Case doesn't matter, and nor does the space around words.
+import ./computer { Kind }
 import ./grid { Joint, Pole }
 
 pub const max_name_size = 16
@@ -20,6 +21,7 @@ pub type Command =
   | sites
   | join(site: Name)
   | leave
+  | hire(Kind)
   | start
   | lash(Pole)
   | board
@@ -35,6 +37,8 @@ pub const patience = 5m
 pub const help = """
   sites       list the sites that have room
   join SITE   join a site, or open it if it's new
+  hire KIND   add a computer builder: hire apprentice (takes the most points
+              that it can), or hire master (looks one move ahead)
   start       start a game with the 2 to 4 builders at your site
   a0 b1       lash a pole between two joints (or: lash a0 b1)
   board       draw the scaffold again
@@ -58,6 +62,8 @@ pub fn parse(line: Str) -> Command fails Refused {
     ["join"] => fail refused("Say which site, as in: join pagoda")
     ["join", site] => :join(parse_name(site) else fail refused(name_rule))
     ["leave"] => :leave
+    ["hire", word] if Kind.from_name(word) is some(kind) => :hire(kind)
+    ["hire", ..] => fail refused("Say which, as in: hire apprentice, or: hire master")
     ["start"] => :start
     ["board"] => :board
     ["dismiss"] => :dismiss
@@ -83,6 +89,7 @@ fn parse_joint(word: Str) -> Joint fails Refused {
 
 expect parse("  JOIN  Pagoda ") == :join("pagoda")
 expect parse(each("join", "join a b", "join a!", "leave now", "dance")) fails Refused { .. }
+expect parse(" Hire  MASTER") == :hire(:master)
 expect parse(each("a0 b1", "B1 A0", "lash a0 b1")) == :lash(Pole { low: 0, high: 6 })
 expect parse(each("a0 a7", "f1 e1", "lash x y")) fails Refused { why: "Joints run from a0 to e6." }
 expect parse(each("a0 a0", "a0 a2", "a0", "lash a0", "a0 a1 a2")) fails Refused { .. }

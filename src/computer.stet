@@ -1,8 +1,25 @@
-// The two kinds of computer builder, and how each chooses its pole.
+// The two kinds of computer builder: what they're called, and how each chooses its pole.
 import ./grid { Pole, level_of }
 import ./scaffold { Scaffold }
 
 pub type Kind = apprentice | master
+
+// A person's name has no hyphen, so the name alone says whether a builder is a computer.
+pub fn kind_of(name: Str) -> Kind? {
+  if name.starts_with("apprentice-") { return :apprentice }
+  if name.starts_with("master-") { :master } else { none }
+}
+
+expect kind_of("master-2") == :master and kind_of("apprentice-1") == :apprentice
+expect kind_of(each("master", "master1", "ann")) is none
+
+pub fn Kind.free_name(self, taken: [Text]) -> Text {
+  var number = 1
+  while taken.has("{@name}-{number}") { number += 1 }
+  "{@name}-{number}"
+}
+
+expect Kind.master.free_name(["master-3", "apprentice-2", "master-1"]) == "master-2"
 
 // Returns the first pole in `order` that's as good as any, by this kind's measure. So if the order
 // is shuffled, each of the best is equally likely.

@@ -5,6 +5,7 @@ part hall_rules
 import shared_state { SharedState, Table, Tx, Visitor }
 import tasks
 import ./command { Command, Name, Refused, refused }
+import ./computer { Kind }
 import ./grid { Pole }
 import ./news
 import ./site { Site }
@@ -12,9 +13,9 @@ import ./site { Site }
 // A player who falls further behind than this is disconnected.
 const max_outbox_size = 64 << 10
 
-// Nobody joins a site while a builder there is further behind than this. Without a join, the others
-// can make only a few pictures' worth of news before it's that builder's turn or they're alone, so
-// nobody can fill another's outbox.
+// Nobody joins a site or is hired while a builder there is further behind than this. Without a
+// newcomer, the others can make only a few pictures' worth of news before it's that builder's turn
+// or they're alone, so nobody can fill another's outbox.
 const max_backlog_for_joining = 32 << 10
 
 const max_listed_sites = 20
@@ -27,7 +28,7 @@ pub data Outbox { text: Text = "", is_last: Bool = false }
 
 type Player { site: Name? = none, outbox: Outbox = Outbox {} }
 
-// A site lasts only while someone is at it, so there are never more sites than players.
+// A site lasts only while a person is at it, so there are never more sites than players.
 pub type Hall { players: Table<Name, Player> = Table(), sites: Table<Name, Site> = Table() }
   // It stays in order. Two of those left out do just part of a change, and the last is only for
   // shared_state's own upkeep.
@@ -85,6 +86,7 @@ pub fn Hall.obey(edit self, edit tx: Tx, name: Name, order: Command, now: Monoto
       and (fails or @is_after_joining(old self, name, site_name))
     :leave => succeeds == (here is not none)
       and (fails or (here is some(site_name) and @is_after_leaving(old self, name, site_name, now)))
+    :hire(_) => @keeps_players(old self, but: none)
     :start =>
       succeeds == (old self).allows_start(name) and (fails or @is_after_start(old self, name, now))
     :lash(pole) => succeeds == (old self).allows_move(name, pole)
@@ -103,6 +105,7 @@ pub fn Hall.obey(edit self, edit tx: Tx, name: Name, order: Command, now: Monoto
       @remove_from_site(edit tx, name, site_name, now)
       @tell(edit tx, name, "You left {site_name}.")
     }
+    :hire(kind) => @hire(edit tx, name, kind)
     :start => @start(edit tx, name, now)
     :lash(pole) => @lash(edit tx, name, pole, now)
     :board => @tell(edit tx, name, @sites.at(@site_of(name)).position())
@@ -140,17 +143,27 @@ fn Hall.join(edit self, edit tx: Tx, name: Name, site_name: Name, now: Monotonic
   claim if fails { @keeps_all(old self) } else { @is_after_joining(old self, name, site_name) }
 
   if @players.at(name).site is some(current) { fail refused("You're already at {current}.") }
-  if @sites.get(site_name) is some(site) and site.has_room() and @has_straggler(site) {
-    fail refused("A builder at that site is catching up on its news. Try again in a moment.")
-  }
-
+  if @sites.get(site_name) is some(site) { @check_backlog(site) }
   if not @sites.has(site_name) { @sites.put(site_name, Site(now)) }
   @act_at_site(edit tx, site_name, site => site.join(name))
   @players.at_to_edit(name).site = site_name
 }
 
+fn Hall.hire(edit self, edit tx: Tx, name: Name, kind: Kind) fails Refused {
+  site_name = @site_of(name)
+  @check_backlog(@sites.at(site_name))
+  @act_at_site(edit tx, site_name, site => site.hire(name, kind))
+}
+
+// A site that has no room gives its own reason.
+fn Hall.check_backlog(self, site: Site) fails Refused {
+  if site.has_room() and @has_straggler(site) {
+    fail refused("A builder at that site is catching up on its news. Try again in a moment.")
+  }
+}
+
 fn Hall.has_straggler(self, site: Site) -> Bool {
-  site.builders.any(name => @players.at(name).outbox.text.size > max_backlog_for_joining)
+  site.people().any(name => @players.at(name).outbox.text.size > max_backlog_for_joining)
 }
 
 fn Hall.start(edit self, edit tx: Tx, name: Name, now: MonotonicTime) fails Refused {
@@ -177,15 +190,15 @@ fn Hall.dismiss(edit self, edit tx: Tx, asker: Name, now: MonotonicTime) fails R
   @remove_from_site(edit tx, staller, site_name, now)
 }
 
-fn Hall.remove_from_site(edit self, edit tx: Tx, name: Name, site_name: Name, now: MonotonicTime) {
-  claim @players.has(name) and @is_after_leaving(old self, name, site_name, now)
+fn Hall.remove_from_site(edit self, edit tx: Tx, name: Text, site_name: Name, now: MonotonicTime) {
+  claim @is_after_leaving(old self, name, site_name, now)
 
-  @players.at_to_edit(name).site = none
+  if Name.of(name) is some(person) { @players.at_to_edit(person).site = none }
   @act_at_site(edit tx, site_name, site => site.leave(name, now))
-  if @sites.at(site_name).builders.is_empty() { @sites.remove(site_name) }
+  if @sites.at(site_name).people().is_empty() { @sites.remove(site_name) }
 }
 
-// Changes a site, and tells its builders the news that `act` returns.
+// Changes a site, and tells the people there the news that `act` returns.
 fn Hall.act_at_site<E>(edit self, edit tx: Tx, site_name: Name, act: fn(edit Site) -> Text fails E)
     fails E {
   message = act(edit @sites.at_to_edit(site_name))
@@ -196,9 +209,9 @@ fn Hall.tell_site(edit self, edit tx: Tx, site_name: Name, message: Str) {
   claim @has_told_just(old self, @sites.at(site_name).builders, message)
   claim identical(@sites, old @sites) and @keeps_players(old self, but: none)
 
-  builders = copy @sites.at(site_name).builders
-  for at, name in builders {
-    invariant @has_told_just(old self, builders[..at], message)
+  people = @sites.at(site_name).people()
+  for at, name in people {
+    invariant @has_told_just(old self, people[..at].map(each => Text(each)), message)
     invariant identical(@sites, old @sites) and @keeps_players(old self, but: none)
 
     @tell(edit tx, name, message)

@@ -12,7 +12,7 @@ test "an outbox that isn't emptied stops growing, and ends the connection" {
   expect outbox.text.ends_with("x\nYou fell too far behind. Goodbye.\n")
 }
 
-test "a site can't be joined while a builder there is more than 32 KB behind" {
+test "nobody joins a site or is hired while a builder there is more than 32 KB behind" {
   var state = Hall {}, tx = Tx.for_test()
   now = Clock.monotonic()
   for name in [Name("ann"), Name("bob"), Name("cy")] { expect state.arrive(edit tx, name) }
@@ -20,8 +20,13 @@ test "a site can't be joined while a builder there is more than 32 KB behind" {
   _ = state.take_outbox("ann")
   state.tell(edit tx, "ann", "x".repeat(32_767))  // Its newline makes that just 32 KB.
   state.obey(edit tx, "bob", :join("pagoda"), now)
-  expect state.obey(edit tx, "cy", :join("pagoda"), now) fails Refused {
-    why: "A builder at that site is catching up on its news. Try again in a moment.",
+  for (name, order) in [
+    (Name("cy"), Command.join("pagoda")),
+    (Name("bob"), Command.hire(:master)),
+  ] {
+    expect state.obey(edit tx, name, order, now) fails Refused {
+      why: "A builder at that site is catching up on its news. Try again in a moment.",
+    }
   }
 
   _ = state.take_outbox("ann")

@@ -1,13 +1,16 @@
 // The terms that the hall's claims are written in. None of this runs.
 part of hall
 
-// Whether each player is listed by just the site that they're at, and no site is empty.
+// Whether each player is listed by just the site that they're at, and every site has a person.
 spec fn Hall.is_in_order(self) -> Bool {
   every site_name: Name {
-    (if @sites.get(site_name) is some(site) { not site.builders.is_empty() }) and every name: Name {
-      (@site_name_of(name) == site_name)
-        == (@sites.get(site_name) is some(site) and site.builders.has(name))
-    }
+    (if @sites.get(site_name) is some(site) {
+      any name: Name { site.builders.has(name) }
+    })
+      and every name: Name {
+        (@site_name_of(name) == site_name)
+          == (@sites.get(site_name) is some(site) and site.builders.has(name))
+      }
   }
 }
 
@@ -72,15 +75,16 @@ spec fn Hall.is_after_joining(self, before: Hall, name: Name, site_name: Name) -
 spec fn Hall.is_after_leaving(
   self,
   before: Hall,
-  name: Name,
+  name: Text,
   site_name: Name,
   now: MonotonicTime,
 ) -> Bool {
-  @site_name_of(name) is none
-    and @keeps_players(before, but: name)
+  (if Name.of(name) is some(person) { @site_name_of(person) is none })
+    and @keeps_players(before, but: Name.of(name))
     and @keeps_sites(before, but: site_name)
     and before.sites.get(site_name) is some(was)
-    and @sites.has(site_name) == was.builders.any(other => other != name)
+    and @sites.has(site_name)
+      == was.builders.any(other => other != name and Name.of(other) is not none)
     and if @sites.get(site_name) is some(site) { site.is_after_leaving(was, name, now) }
 }
 
@@ -122,7 +126,7 @@ spec fn Hall.allows_dismissal(self, asker: Name, now: MonotonicTime) -> Bool {
 spec fn Hall.is_after_dismissal(self, before: Hall, asker: Name, now: MonotonicTime) -> Bool {
   before.site_name_of(asker) is some(site_name)
     and before.sites.get(site_name) is some(was)
-    and any staller: Name {
+    and any staller: Text {
       was.is_turn_of(staller) and @is_after_leaving(before, staller, site_name, now)
     }
 }
@@ -138,7 +142,7 @@ spec fn Hall.has_told(self, before: Hall, name: Name, message: Str) -> Bool {
 }
 
 // Whether each of these players has been told once, and nobody else has been told anything.
-spec fn Hall.has_told_just(self, before: Hall, names: [Name], message: Str) -> Bool {
+spec fn Hall.has_told_just(self, before: Hall, names: [Text], message: Str) -> Bool {
   every name: Name {
     if names.has(name) {
       @has_told(before, name, message)

@@ -549,3 +549,78 @@ test "all that's announced in a random game is what a plain referee says" (seed:
     }
   })
 }
+
+const nowhere = "You aren't at a site. Join one, as in: join pagoda\n"
+const under_way = "A game is under way at that site.\n"
+
+// Has ann join a fresh site, pagoda, and hire these kinds of computer builder.
+fn ann_hires(kinds: [Str]) {
+  sign_in(["ann"])
+  expect send("ann", "join pagoda")
+    == "ann joined. Builders here: ann. Wait for another, or type: hire apprentice\n"
+  for kind in kinds {
+    expect send("ann", "hire {kind}").starts_with("ann hired {kind}-")
+  }
+}
+
+test "a computer builder takes a place at the back, and a number at its own site" with scenarios {
+  with_server(() => {
+    ann_hires([])
+    expect send("ann", "hire master")
+      == "ann hired master-1. Builders here: ann, master-1. Type start to play.\n"
+    _ = send("ann", "HIRE Apprentice")
+    sign_in(["bob"])
+    expect send("bob", "sites") == "pagoda: ann, master-1, apprentice-1\n"
+    expect send("ann", "hire master").contains("here: ann, master-1, apprentice-1, master-2. ")
+    expect send("ann", "hire master") == "That site is full.\n"
+    expect send("bob", "join pagoda") == "That site is full.\n"
+    expect send("bob", "join tower\nhire master").contains("bob hired master-1.")
+    expect send("new", "master-1").ends_with("16 letters or digits. What's your name?\n")
+  })
+}
+
+test "hiring is refused without a kind, away from a site and during a game" with scenarios {
+  with_server(() => {
+    ann_hires(["master"])
+    sign_in(["bob"])
+    for line in ["hire", "hire wizard", "hire master now"] {
+      for name in ["ann", "bob"] {
+        expect send(name, line) == "Say which, as in: hire apprentice, or: hire master\n"
+      }
+    }
+
+    expect send("bob", "hire master") == nowhere
+    expect_start("ann", ["ann", "master-1"])
+    expect send("ann", "hire master") == under_way
+    help = send("ann", "help")
+    expect help.contains("hire apprentice (") and help.contains("hire master (")
+  })
+}
+
+test "of those who hire and join at once, only as many get a place as there's room for"
+    with scenarios {
+  with_server(() => {
+    ann_hires(["master"])
+    sign_in(["bob", "cy"])
+    _ = send("bob", "join pagoda")
+    racers: List<(Str, Str)> = [
+      ("ann", "hire master"),
+      ("bob", "hire master"),
+      ("cy", "join pagoda"),
+    ]
+    replies = simulate(only: [], () => tasks.map(racers, ((name, line)) => send(name, line)))
+    expect replies.count(reply => reply.contains("That site is full.")) == 2
+  })
+}
+
+test "a site closes with its last person, and its computer builders go too" with scenarios {
+  with_server(() => {
+    ann_hires(["master", "apprentice"])
+    sign_in(["bob"])
+    if each(false, true) { _ = send("ann", "start") }
+    if each(false, true) { close("ann") } else { _ = send("ann", "leave") }
+    expect send("bob", "sites").starts_with("No site is waiting for builders.")
+    expect send("bob", "join pagoda").starts_with("bob joined. Builders here: bob. ")
+    expect send("bob", "board") == "There's no game yet. Type start to play.\n"
+  })
+}

@@ -3,16 +3,18 @@
 part proofs/site
 
 import ./command { Name, Refused, refused }
+import ./computer { Kind }
 import ./game { Builder, Game, Move, Seat, max_builders, min_builders }
 import ./grid { Pole }
 import ./news
 
-// `builders` are the players who are here now, and `game` is the latest, which may be over.
+// `builders` are the people and computers who are here now, and `game` is the latest, which may be
+// over.
 // `last_opener` is whoever last lashed a game's first pole here, and may have left since.
 pub type Site {
-  pub readonly builders: List<Name> = [],
+  pub readonly builders: List<Text> = [],
   game: Game? = none,
-  last_opener: Name? = none,
+  last_opener: Text? = none,
   turn_began: MonotonicTime,
 }
   claim @builders.size <= max_builders and @builders.all_distinct(name => name)
@@ -49,7 +51,7 @@ pub type Site {
 pub fn Site.new(now: MonotonicTime) -> Site { Site { turn_began: now } }
 
 // Whether a game is under way, and waiting for this builder.
-pub spec fn Site.is_turn_of(self, name: Name) -> Bool {
+pub spec fn Site.is_turn_of(self, name: Text) -> Bool {
   @game is some(game) and not game.is_over() and game.builders[game.turn].name == name
 }
 
@@ -64,21 +66,37 @@ spec fn Site.awaits_first_pole(self) -> Bool {
 }
 
 // Returns the builder nearest the front who isn't the last opener.
-spec fn Site.due_to_open(self) -> Name? { @builders.first_where(name => name != @last_opener) }
+spec fn Site.due_to_open(self) -> Text? { @builders.first_where(name => name != @last_opener) }
+
+pub fn Site.people(self) -> List<Name> { @builders.filter_map(name => Name.of(name)) }
 
 pub fn Site.has_room(self) -> Bool { @builders.size < max_builders and not @is_playing() }
 
 pub spec fn Site.allows_joining(self) -> Bool { not @is_playing() and @builders.size < 4 }
 
-pub spec fn Site.is_after_joining(self, before: Site, name: Name) -> Bool {
+pub spec fn Site.is_after_joining(self, before: Site, name: Text) -> Bool {
   @builders == before.builders + [name]
     and identical(@game, before.game)
     and @last_opener == before.last_opener
     and @turn_began == before.turn_began
 }
 
-// allow(slow-guard): a site has at most four builders, and the news lists them all anyway.
 pub fn Site.join(edit self, name: Name) -> Text fails Refused {
+  claim succeeds == (old self).allows_joining()
+  claim if fails { identical(self, old self) } else { @is_after_joining(old self, name) }
+
+  @admit(name)
+  "{name} joined. {@roll_call()}"
+}
+
+pub fn Site.hire(edit self, hirer: Name, kind: Kind) -> Text fails Refused {
+  name = kind.free_name(@builders)
+  @admit(name)
+  "{hirer} hired {name}. {@roll_call()}"
+}
+
+// allow(slow-guard): a site has at most four builders, and the news lists them all anyway.
+fn Site.admit(edit self, name: Text) fails Refused {
   require not @builders.has(name)
   claim succeeds == (old self).allows_joining()
   claim if fails { identical(self, old self) } else { @is_after_joining(old self, name) }
@@ -86,13 +104,21 @@ pub fn Site.join(edit self, name: Name) -> Text fails Refused {
   if @is_playing() { fail refused("A game is under way at that site.") }
   if not @has_room() { fail refused("That site is full.") }
   @builders.push(name)
-  advice = if @builders.size < min_builders { "Wait for another." } else { "Type start to play." }
-  "{name} joined. Builders here: {@builders.join(", ")}. {advice}"
+}
+
+fn Site.roll_call(self) -> Text {
+  advice = if @builders.size < min_builders {
+    "Wait for another, or type: hire apprentice"
+  } else {
+    "Type start to play."
+  }
+
+  "Builders here: {@builders.join(", ")}. {advice}"
 }
 
 // Whether this builder has gone, from their own seat too if a game was under way. The clock only
 // starts again if the turn was theirs.
-pub spec fn Site.is_after_leaving(self, before: Site, name: Name, now: MonotonicTime) -> Bool {
+pub spec fn Site.is_after_leaving(self, before: Site, name: Text, now: MonotonicTime) -> Bool {
   @builders == before.builders.filter(other => other != name)
     and @last_opener == before.last_opener
     and @turn_began == (if before.is_turn_of(name) { now } else { before.turn_began })
@@ -105,7 +131,7 @@ pub spec fn Site.is_after_leaving(self, before: Site, name: Name, now: Monotonic
     }
 }
 
-pub fn Site.leave(edit self, name: Name, now: MonotonicTime) -> Text {
+pub fn Site.leave(edit self, name: Text, now: MonotonicTime) -> Text {
   claim @is_after_leaving(old self, name, now)
 
   proof first_stays_first(@builders, name, @last_opener)
@@ -151,12 +177,12 @@ pub fn Site.start(edit self, now: MonotonicTime) -> Text fails Refused {
 
   // The last opener may have left, or joined again further back, and then the front is already due.
   if @builders[0] == @last_opener { @builders = @builders[1..] + @builders[..1] }
-  @game = Game(@builders.map(name => Text(name)))
+  @game = Game(@builders)
   @turn_began = now
   "A new game! Lash a pole by naming its ends, as in: a0 b1\n{@position()}"
 }
 
-pub spec fn Site.allows_move(self, name: Name, pole: Pole) -> Bool {
+pub spec fn Site.allows_move(self, name: Text, pole: Pole) -> Bool {
   @is_turn_of(name) and @game is some(game) and game.scaffold.fits(pole)
 }
 
@@ -165,7 +191,7 @@ pub spec fn Site.allows_move(self, name: Name, pole: Pole) -> Bool {
 pub spec fn Site.is_after_move(
   self,
   before: Site,
-  name: Name,
+  name: Text,
   pole: Pole,
   now: MonotonicTime,
 ) -> Bool {
@@ -179,13 +205,13 @@ pub spec fn Site.is_after_move(
 }
 
 // Whether `message` announces just the captures and points by which the game has changed.
-pub spec fn Site.is_news_of_move(self, before: Site, name: Name, pole: Pole, message: Str) -> Bool {
+pub spec fn Site.is_news_of_move(self, before: Site, name: Text, pole: Pole, message: Str) -> Bool {
   before.game is some(was) and @game is some(game) and any move: Move {
     move.tells(was, game, was.turn) and message == news.of_turn(name, pole, move, game)
   }
 }
 
-pub fn Site.lash(edit self, name: Name, pole: Pole, now: MonotonicTime) -> Text fails Refused {
+pub fn Site.lash(edit self, name: Text, pole: Pole, now: MonotonicTime) -> Text fails Refused {
   claim succeeds == (old self).allows_move(name, pole)
   claim if fails { identical(self, old self) } else { @is_after_move(old self, name, pole, now) }
   claim if succeeds { @is_news_of_move(old self, name, pole, result) }
@@ -215,7 +241,7 @@ pub spec fn Site.allows_dismissal(self, asker: Name, now: MonotonicTime) -> Bool
 }
 
 // Returns the builder whose turn it is, if `asker` has waited long enough to send them away.
-pub fn Site.staller(self, asker: Name, now: MonotonicTime) -> Name fails Refused {
+pub fn Site.staller(self, asker: Name, now: MonotonicTime) -> Text fails Refused {
   claim succeeds == @allows_dismissal(asker, now)
   claim if succeeds {
     @is_turn_of(result) and @builders.has(result) and result != asker
@@ -223,7 +249,7 @@ pub fn Site.staller(self, asker: Name, now: MonotonicTime) -> Name fails Refused
 
   game = @game else fail no_game_yet()
   if game.is_over() { fail refused(news.of_refusal(game, :game_over)) }
-  name = Name(game.builders[game.turn].name)
+  name = game.builders[game.turn].name
   if name == asker { fail refused("It's your own turn.") }
   time_left = command.patience - (now - @turn_began)
   if time_left > 0s {
@@ -239,7 +265,7 @@ pub fn Site.position(self) -> Text fails Refused { news.of_position(@game else f
 
 fn no_game_yet() -> Refused { refused("There's no game yet. Type start to play.") }
 
-fn seat_of(game: Game, name: Name) -> Seat {
+fn seat_of(game: Game, name: Text) -> Seat {
   claim result < game.builders.size and game.builders[result].name == name
 
   game.seats().first_where(seat => game.builders[seat].name == name)

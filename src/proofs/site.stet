@@ -1,14 +1,14 @@
 // Why nothing that the others do changes who is due to open.
 part of site
 
-proof fn first_stays_first(names: [Name], gone: Name, opener: Name?) {
+proof fn first_stays_first(names: [Text], gone: Text, opener: Text?) {
   claim if names.first_where(name => name != opener) is some(due) and due != gone {
     names.filter(name => name != gone).first_where(name => name != opener) == due
   }
 }
 
 // Taking a builder out of both the line and the game leaves the two in the same order.
-proof fn leaving_keeps_the_order(names: [Name], before: [Builder], after: [Builder], gone: Name) {
+proof fn leaving_keeps_the_order(names: [Text], before: [Builder], after: [Builder], gone: Text) {
   require after.size == before.size
   require every seat, was in before {
     after[seat].name == was.name and after[seat].has_left == (was.has_left or was.name == gone)
