@@ -22,6 +22,7 @@ pub type Command =
   | join(site: Name)
   | leave
   | hire(Kind)
+  | fire(who: Text)
   | start
   | lash(Pole)
   | board
@@ -39,6 +40,7 @@ pub const help = """
   join SITE   join a site, or open it if it's new
   hire KIND   add a computer builder: hire apprentice (takes the most points
               that it can), or hire master (looks one move ahead)
+  fire NAME   send a computer builder away, as in: fire master-1
   start       start a game with the 2 to 4 builders at your site
   a0 b1       lash a pole between two joints (or: lash a0 b1)
   board       draw the scaffold again
@@ -64,6 +66,8 @@ pub fn parse(line: Str) -> Command fails Refused {
     ["leave"] => :leave
     ["hire", word] if Kind.from_name(word) is some(kind) => :hire(kind)
     ["hire", ..] => fail refused("Say which, as in: hire apprentice, or: hire master")
+    ["fire", who] => :fire(who)
+    ["fire", ..] => fail refused("Say who, as in: fire master-1")
     ["start"] => :start
     ["board"] => :board
     ["dismiss"] => :dismiss

@@ -86,7 +86,7 @@ pub fn Hall.obey(edit self, edit tx: Tx, name: Name, order: Command, now: Monoto
       and (fails or @is_after_joining(old self, name, site_name))
     :leave => succeeds == (here is not none)
       and (fails or (here is some(site_name) and @is_after_leaving(old self, name, site_name, now)))
-    :hire(_) => @keeps_players(old self, but: none)
+    :hire(_) | :fire(_) => @keeps_players(old self, but: none)
     :start =>
       succeeds == (old self).allows_start(name) and (fails or @is_after_start(old self, name, now))
     :lash(pole) => succeeds == (old self).allows_move(name, pole)
@@ -106,6 +106,7 @@ pub fn Hall.obey(edit self, edit tx: Tx, name: Name, order: Command, now: Monoto
       @tell(edit tx, name, "You left {site_name}.")
     }
     :hire(kind) => @hire(edit tx, name, kind)
+    :fire(who) => @fire(edit tx, name, who, now)
     :start => @start(edit tx, name, now)
     :lash(pole) => @lash(edit tx, name, pole, now)
     :board => @tell(edit tx, name, @sites.at(@site_of(name)).position())
@@ -164,6 +165,10 @@ fn Hall.check_backlog(self, site: Site) fails Refused {
 
 fn Hall.has_straggler(self, site: Site) -> Bool {
   site.people().any(name => @players.at(name).outbox.text.size > max_backlog_for_joining)
+}
+
+fn Hall.fire(edit self, edit tx: Tx, name: Name, who: Text, now: MonotonicTime) fails Refused {
+  @act_at_site(edit tx, @site_of(name), site => site.fire(name, who, now))
 }
 
 fn Hall.start(edit self, edit tx: Tx, name: Name, now: MonotonicTime) fails Refused {

@@ -48,7 +48,18 @@ test "a long list of sites is cut short" {
 
 type Who = ann | bob | cy | di | ed
 type Where = pagoda | tower
-type Step = join(Where) | leave | start | lash(u8) | board | dismiss | reconnect | dawdle
+
+type Step =
+  | join(Where)
+  | leave
+  | hire(Kind)
+  | fire(Kind)
+  | start
+  | lash(u8)
+  | board
+  | dismiss
+  | reconnect
+  | dawdle
 
 // The poles between levels 0 and 1, most of which can be played.
 const low_poles: List<Pole> = grid.all_poles.filter(pole => pole.low < 5 and pole.high >= 5)
@@ -65,6 +76,8 @@ fn Hall.take_step(edit self, name: Name, step: Step, edit now: MonotonicTime) {
   match step {
     :join(place) => @try_to(name, :join(Name(place.name)), now)
     :leave => @try_to(name, :leave, now)
+    :hire(kind) => @try_to(name, :hire(kind), now)
+    :fire(kind) => @try_to(name, :fire("{kind.name}-1"), now)
     :start => @try_to(name, :start, now)
     :lash(choice) => @try_to(name, :lash(low_poles[choice % low_poles.size]), now)
     :board => @try_to(name, :board, now)
@@ -95,7 +108,7 @@ test "whatever players do, each is at just the site that lists them, and no game
 
     for site_name in state.sites.keys() {
       site = state.sites.at(site_name)
-      expect not site.builders.is_empty()
+      expect names.any(name => site.builders.has(name))
       position = site.position() catch _ { continue }
       expect position.contains("Game over.")
         or site.builders.any(builder => position.ends_with("It's {builder}'s turn."))

@@ -624,3 +624,58 @@ test "a site closes with its last person, and its computer builders go too" with
     expect send("bob", "board") == "There's no game yet. Type start to play.\n"
   })
 }
+
+test "a fired builder frees its place and its number" with scenarios {
+  with_server(() => {
+    ann_hires(["master", "apprentice", "master"])
+    sign_in(["bob"])
+    expect send("ann", "FIRE Master-1") == "ann fired master-1.\n"
+    expect send("bob", "sites") == "pagoda: ann, apprentice-1, master-2\n"
+    expect send("ann", "hire master")
+      == "ann hired master-1. Builders here: ann, apprentice-1, master-2, master-1. "
+        + "Type start to play.\n"
+
+    // It needn't be fired by whoever hired it.
+    _ = send("ann", "fire master-2")
+    _ = send("bob", "join pagoda")
+    _ = receive("ann")
+    expect send("bob", "fire apprentice-1") == "bob fired apprentice-1.\n"
+    expect receive("ann") == "bob fired apprentice-1.\n"
+  })
+}
+
+test "only a computer builder at my site can be fired, and not during a game" with scenarios {
+  with_server(() => {
+    ann_hires([])
+    sign_in(["bob", "cy"])
+    _ = send("cy", "join tower\nhire master")
+    for line in ["fire", "fire master-1 now"] {
+      for name in ["ann", "bob"] { expect send(name, line) == "Say who, as in: fire master-1\n" }
+    }
+
+    for word in ["ann", "master-1", "master", "zoë!", "x".repeat(200)] {
+      expect send("ann", "fire {word}") == "No computer builder here has that name.\n"
+    }
+
+    _ = send("ann", "hire master\nstart")
+    for word in ["master-1", "ann", "?"] {
+      expect send("ann", "fire {word}") == under_way
+      expect send("bob", "fire {word}") == nowhere
+    }
+
+    expect send("ann", "help").contains("fire NAME")
+  })
+}
+
+test "a builder who keeps hiring and firing can't get another disconnected" with scenarios {
+  with_server(() => {
+    ann_hires([])
+    sign_in(["bob"])
+    _ = send("bob", "join pagoda")
+
+    // This makes news faster than bob's connection carries it.
+    _ = send("ann", "hire master\nfire master-1\n".repeat(3000) + "leave")
+    expect not receive("bob").ends_with("Goodbye.\n")
+    expect send("bob", "hire master").contains("Builders here: bob, master-1.")
+  })
+}

@@ -101,7 +101,7 @@ fn Site.admit(edit self, name: Text) fails Refused {
   claim succeeds == (old self).allows_joining()
   claim if fails { identical(self, old self) } else { @is_after_joining(old self, name) }
 
-  if @is_playing() { fail refused("A game is under way at that site.") }
+  if @is_playing() { fail game_under_way() }
   if not @has_room() { fail refused("That site is full.") }
   @builders.push(name)
 }
@@ -147,6 +147,16 @@ pub fn Site.leave(edit self, name: Text, now: MonotonicTime) -> Text {
   }
 
   "{name} left."
+}
+
+pub fn Site.fire(edit self, firer: Name, name: Text, now: MonotonicTime) -> Text fails Refused {
+  if @is_playing() { fail game_under_way() }
+  if computer.kind_of(name) is none or not @builders.has(name) {
+    fail refused("No computer builder here has that name.")
+  }
+
+  _ = @leave(name, now)
+  "{firer} fired {name}."
 }
 
 pub spec fn Site.allows_start(self) -> Bool { not @is_playing() and @builders.size >= 2 }
@@ -262,6 +272,8 @@ pub fn Site.staller(self, asker: Name, now: MonotonicTime) -> Text fails Refused
 }
 
 pub fn Site.position(self) -> Text fails Refused { news.of_position(@game else fail no_game_yet()) }
+
+fn game_under_way() -> Refused { refused("A game is under way at that site.") }
 
 fn no_game_yet() -> Refused { refused("There's no game yet. Type start to play.") }
 
