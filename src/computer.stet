@@ -1,4 +1,5 @@
 // The two kinds of computer builder: what they're called, and how each chooses its pole.
+import random
 import ./grid { Pole, level_of }
 import ./scaffold { Scaffold }
 
@@ -21,9 +22,21 @@ pub fn Kind.free_name(self, taken: [Text]) -> Text {
 
 expect Kind.master.free_name(["master-3", "apprentice-2", "master-1"]) == "master-2"
 
+// A move that a computer builder has to make.
+pub data Turn { name: Text, kind: Kind, scaffold: Scaffold }
+
+// Only `choose` makes one of these.
+pub type Choice { pub readonly turn: Turn, pub readonly pole: Pole }
+
+pub fn Turn.choose(self, seed: Int) -> Choice {
+  var rng = random.new(seed), order = copy grid.all_poles
+  rng.shuffle(edit order)
+  Choice { turn: self, pole: best_pole(@kind, @scaffold, order) }
+}
+
 // Returns the first pole in `order` that's as good as any, by this kind's measure. So if the order
 // is shuffled, each of the best is equally likely.
-pub fn best_pole(kind: Kind, scaffold: Scaffold, order: [Pole]) -> Pole {
+fn best_pole(kind: Kind, scaffold: Scaffold, order: [Pole]) -> Pole {
   var best: Pole? = none, best_worth = Int.min_value()
   for pole in order {
     if scaffold.misfit(pole) is not none { continue }

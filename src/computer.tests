@@ -1,15 +1,11 @@
-import random
 import ./helpers { game_after, poles_of, tower }
 import ./referee { Referee }
 
 // Counts how often each pole is chosen, in this many tries.
 fn tally(kind: Kind, scaffold: Scaffold, tries: Int) -> Map<Pole, Int> {
-  var rng = random.new(1), order = copy grid.all_poles, counts = Map<Pole, Int>()
-  for _ in 0..tries {
-    rng.shuffle(edit order)
-    counts.increment(best_pole(kind, scaffold, order))
-  }
-
+  turn = Turn { name: kind.free_name([]), kind, scaffold }
+  var counts = Map<Pole, Int>()
+  for seed in 0..tries { counts.increment(turn.choose(seed).pole) }
   counts
 }
 

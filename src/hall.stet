@@ -5,7 +5,7 @@ part hall_rules
 import shared_state { SharedState, Table, Tx, Visitor }
 import tasks
 import ./command { Command, Name, Refused, refused }
-import ./computer { Kind }
+import ./computer { Choice, Kind, Turn }
 import ./grid { Pole }
 import ./news
 import ./site { Site }
@@ -183,6 +183,28 @@ fn Hall.lash(edit self, edit tx: Tx, name: Name, pole: Pole, now: MonotonicTime)
   claim if fails { @keeps_all(old self) } else { @is_after_move(old self, name, pole, now) }
 
   @act_at_site(edit tx, @site_of(name), site => site.lash(name, pole, now))
+}
+
+// Returns each computer builder's move that's due, with the name of its site.
+pub fn Hall.computer_turns(self, now: MonotonicTime) -> List<(Name, Turn)> {
+  @sites
+    .keys_where((_, site) => site.computer_turn(now) is not none)
+    .filter_map(site_name => (site_name, try @sites.at(site_name).computer_turn(now)))
+}
+
+// The site may have closed, and even opened again, while the builder was choosing. So this does
+// nothing unless the choice is for the move that's due there now.
+pub fn Hall.lash_for_computer(
+  edit self,
+  edit tx: Tx,
+  site_name: Name,
+  choice: Choice,
+  now: MonotonicTime,
+) {
+  if @sites.get(site_name)?.computer_turn(now) != choice.turn { return }
+  @act_at_site(edit tx, site_name, site => site.lash(choice.turn.name, choice.pole, now)) catch _ {
+    panic("a computer builder's pole always fits")
+  }
 }
 
 fn Hall.dismiss(edit self, edit tx: Tx, asker: Name, now: MonotonicTime) fails Refused {

@@ -230,3 +230,32 @@ test "however builders come and go, each game is played in the order of the line
     }
   }
 }
+
+test "a choice is dropped unless it's for the move that's due" {
+  var state = Hall {}, tx = Tx.for_test(), now = Clock.monotonic()
+  expect state.arrive(edit tx, "ann")
+  set_up: List<Command> = [:join("pagoda"), :hire(:master), :start]
+  for order in set_up + [Command.lash(pole_of("a0 a1"))] { state.obey(edit tx, "ann", order, now) }
+  now += 2s
+  [(_, turn)] = state.computer_turns(now) else panic("one move is due")
+  choice = turn.choose(1)
+
+  // While the master was choosing, the move was made, or the site closed and perhaps opened again.
+  meanwhile = each("played", "closed", "same position", "other position")
+  if meanwhile == "played" {
+    state.lash_for_computer(edit tx, "pagoda", choice, now)
+    expect state.take_outbox("ann").text.contains("master-1 lashed b0 a1")
+  } else {
+    state.obey(edit tx, "ann", :leave, now)
+  }
+
+  if meanwhile.ends_with("position") {
+    pole = pole_of(if meanwhile == "same position" { "a0 a1" } else { "e0 e1" })
+    for order in set_up + [Command.lash(pole)] { state.obey(edit tx, "ann", order, now) }
+  }
+
+  if meanwhile != "same position" { now += 2s }
+  _ = state.take_outbox("ann")
+  state.lash_for_computer(edit tx, "pagoda", choice, now)
+  expect not state.has_output("ann")
+}

@@ -4,7 +4,7 @@ import random
 import tasks
 import server/scenarios { checkpoint, close, send_sigterm, wait, write_bytes }
 import ./grid
-import ./helpers { tower }
+import ./helpers { pole_of, tower }
 import ./referee { Referee, ends_of }
 
 const welcome = "Welcome to Lash It Rigid. What's your name?\n"
@@ -504,7 +504,7 @@ test "a first pole that races with the other builder's leaving counts just if it
 fn expect_news(model: Referee, headline: Str, reader: Str, news: Str) {
   expect news.starts_with("{headline}\n") and news.ends_with("\n{model.status()}\n")
   for note in model.side_notes() { expect news.contains("  {note}\n") }
-  for name in model.waiting.filter(name => name != reader) { expect receive(name) == news }
+  for name in model.people().filter(name => name != reader) { expect receive(name) == news }
 }
 
 fn see_out(edit model: Referee, name: Text, exit: Exit) {
@@ -677,5 +677,160 @@ test "a builder who keeps hiring and firing can't get another disconnected" with
     _ = send("ann", "hire master\nfire master-1\n".repeat(3000) + "leave")
     expect not receive("bob").ends_with("Goodbye.\n")
     expect send("bob", "hire master").contains("Builders here: bob, master-1.")
+  })
+}
+
+// Keeps sending `typed`, and reads until a computer builder's move has been announced. That has to
+// come one to two seconds after `began`.
+fn await_move(reader: Str, mover: Str, began: MonotonicTime, typed: Str = "") -> Text {
+  var heard = ""
+  while not heard.contains("{mover} lashed") {
+    heard.add(write_bytes(reader, typed, 20ms).bytes().utf8_lossy())
+    expect Clock.monotonic() - began <= 2s
+  }
+
+  expect Clock.monotonic() - began >= 1s + 100ms  // A read ends 100 ms after its last byte.
+  heard
+}
+
+// Has ann lash a0 a1, and returns when she sent it.
+fn ann_opens() -> MonotonicTime {
+  began = Clock.monotonic()
+  expect send("ann", "a0 a1").starts_with("ann lashed a0 a1.")
+  began
+}
+
+test "a computer builder moves one to two seconds into its turn, whatever is typed" with scenarios {
+  with_server(() => {
+    kind = each("master", "apprentice")
+    ann_hires([kind])
+    expect_start("ann", ["ann", "{kind}-1"])
+    wait(each(0s, 30ms, 70ms, 10s))
+    began = ann_opens()
+    expect send("ann", "b0 a1") == "Wait, it's {kind}-1's turn.\n"
+    expect send("ann", "dismiss") == "Give {kind}-1 another 300 seconds.\n"
+    heard = await_move("ann", "{kind}-1", began, each("", "board\n", "start\nb0 a1\ndismiss\n"))
+    move = heard.cut_text("{kind}-1 lashed b0 a1 and captured a1 for 1 point!\n").1 else ""
+    expect move.contains("[B] {kind}-1 1\n") and move.contains("\nIt's ann's turn.\n")
+  })
+}
+
+test "a computer builder that's handed the turn moves one to two seconds later" with scenarios {
+  with_server(() => {
+    ann_hires([])
+    sign_in(["bob"])
+    _ = send("bob", "join pagoda")
+    _ = send("ann", "hire apprentice")
+    expect_start("ann", ["ann", "bob", "apprentice-1"])
+    _ = ann_opens()
+    wait(5m)
+    began = Clock.monotonic()
+    match each(Exit.all) {
+      :leave => _ = send("bob", "leave")
+      :disconnect => close("bob")
+      :dismissal => _ = send("ann", "dismiss")
+    }
+
+    heard = await_move("ann", "apprentice-1", began)
+    expect heard.contains("apprentice-1 lashed b0 a1 and captured a1 for 1 point!\n")
+    expect heard.ends_with("\nIt's ann's turn.\n")
+  })
+}
+
+test "a computer builder's wait goes on when others leave, even its hirer" with scenarios {
+  with_server(() => {
+    ann_hires(["master"])
+    sign_in(["bob", "cy"])
+    for name in ["bob", "cy"] { _ = send(name, "join pagoda") }
+    expect_start("ann", ["ann", "master-1", "bob", "cy"])
+    began = ann_opens()
+    wait(500ms)
+    close("cy")
+    wait(400ms)
+    close("ann")
+    expect await_move("bob", "master-1", began).ends_with("\nIt's bob's turn.\n")
+  })
+}
+
+test "a game that was given up leaves no move behind for the next" with scenarios {
+  with_server(() => {
+    ann_hires(["master", "master"])
+    expect_start("ann", ["ann", "master-1", "master-2"])
+    _ = ann_opens()
+    expect rejoin("ann").starts_with("ann joined. Builders here: ann. ")
+    _ = send("ann", "hire master")
+    expect_start("ann", ["ann", "master-1"])
+    wait(10m)
+    expect receive("ann") == ""
+    expect send("ann", "board").contains("Freedom left: 60")
+  })
+}
+
+test "nor does it hurry the next game's computer builder" with scenarios {
+  with_server(() => {
+    ann_hires(["master"])
+    _ = send("ann", "start\na0 a1")
+    wait(800ms)
+    began = Clock.monotonic()
+    _ = send("ann", "leave\njoin pagoda\nhire master\nstart\na0 a1")
+    expect await_move("ann", "master-1", began).count("lashed") == 1
+  })
+}
+
+test "computer builders move in turn, and then wait for a person however long" with scenarios {
+  with_server(() => {
+    ann_hires(["master", "master"])
+    expect_start("ann", ["ann", "master-1", "master-2"])
+    expect await_move("ann", "master-1", ann_opens()).starts_with("master-1 lashed b0 a1 ")
+    expect await_move("ann", "master-2", Clock.monotonic() - 100ms).ends_with("It's ann's turn.\n")
+    wait(10m)
+    expect receive("ann") == ""
+    expect send("ann", "board").ends_with("\nIt's ann's turn.\n")
+
+    close("ann")
+    sign_in(["bob"])
+    expect send("bob", "sites").starts_with("No site is waiting for builders.")
+    expect send("bob", "join pagoda").starts_with("bob joined. Builders here: bob. ")
+  })
+}
+
+// Plays the referee's next move. A person lashes any pole that fits, and a computer builder has to
+// choose one of the referee's best. Its turn began as the last read ended, 100 ms ago.
+fn play_a_move(edit model: Referee, edit rng: random.Rng) {
+  mover = model.waiting[0]
+  (kind, number) = mover.cut('-')
+  if number is none {
+    pole = rng.choice(model.choices()) else panic("the game is stuck")
+    headline = model.lash(pole)
+    return expect_news(model, headline, mover, send(mover, ends_of(pole)))
+  }
+
+  reader = model.people()[0]
+  news = await_move(reader, mover, Clock.monotonic() - 100ms)
+  pole = pole_of(news.trim_prefix("{mover} lashed ")[..5])
+  expect model.best_poles(kind).has(pole)
+  headline = model.lash(pole)
+  expect_news(model, headline, reader, news)
+}
+
+fn play_out(order: [Str], edit rng: random.Rng) {
+  expect_start("ann", order)
+  var model = Referee(order.map(name => Text(name)))
+  while not model.is_over() { play_a_move(edit model, edit rng) }
+}
+
+test "a computer builder opens in its turn, and is the last opener by name once it's fired"
+    with scenarios {
+  with_server(() => {
+    var rng = random.new(1)
+    ann_hires(["master"])
+    play_out(["ann", "master-1"], edit rng)
+    _ = send("ann", "fire master-1\nhire master")
+    play_out(["master-1", "ann"], edit rng)
+    _ = send("ann", "fire master-1\nhire master")
+    play_out(["ann", "master-1"], edit rng)
+
+    // It stays for the next game without being hired again.
+    expect_start("ann", ["master-1", "ann"])
   })
 }

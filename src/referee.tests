@@ -22,6 +22,8 @@ pub fn Referee.height(self) -> Int {
   (@motion.is_fixed.find_last_where(is_fixed => is_fixed) else panic("no ground")) / 5
 }
 
+pub fn Referee.people(self) -> List<Text> { @waiting.filter(name => not name.contains("-")) }
+
 pub fn Referee.is_over(self) -> Bool { @height() == 6 or @waiting.size < 2 }
 
 pub fn Referee.has_joint(self, joint: Int) -> Bool {

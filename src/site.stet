@@ -3,10 +3,14 @@
 part proofs/site
 
 import ./command { Name, Refused, refused }
-import ./computer { Kind }
+import ./computer { Kind, Turn }
 import ./game { Builder, Game, Move, Seat, max_builders, min_builders }
 import ./grid { Pole }
 import ./news
+
+// A computer builder moves one to two seconds into its turn. This is a little over one, as people
+// count from when they hear of the turn, and it leaves the rest for thinking.
+const computer_pause = 1100ms
 
 // `builders` are the people and computers who are here now, and `game` is the latest, which may be
 // over.
@@ -244,6 +248,15 @@ pub fn Site.lash(edit self, name: Text, pole: Pole, now: MonotonicTime) -> Text 
   if is_first_pole { @last_opener = name }
   @turn_began = now
   news.of_turn(name, pole, move, game)
+}
+
+// Returns the turn of the computer builder that the game is waiting for, once its pause is over.
+pub fn Site.computer_turn(self, now: MonotonicTime) -> Turn? {
+  game = try @game
+  name = game.builders[game.turn].name
+  kind = try computer.kind_of(name)
+  if game.is_over() or now - @turn_began < computer_pause { return none }
+  Turn { name, kind, scaffold: game.scaffold }
 }
 
 pub spec fn Site.allows_dismissal(self, asker: Name, now: MonotonicTime) -> Bool {
