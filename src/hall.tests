@@ -60,6 +60,7 @@ type Step =
   | dismiss
   | reconnect
   | dawdle
+  | let_computers_move
 
 // The poles between levels 0 and 1, most of which can be played.
 const low_poles: List<Pole> = grid.all_poles.filter(pole => pole.low < 5 and pole.high >= 5)
@@ -87,6 +88,12 @@ fn Hall.take_step(edit self, name: Name, step: Step, edit now: MonotonicTime) {
       expect @arrive(edit tx, name)
     }
     :dawdle => now += 5m
+    :let_computers_move => {
+      now += 2s
+      for (site_name, turn) in @computer_turns(now) {
+        @lash_for_computer(edit tx, site_name, turn.choose(1), now)
+      }
+    }
   }
 }
 
@@ -122,11 +129,13 @@ type Routine = List<(Who, Step)> where it.size <= 20
 test "nothing that the others do can overflow a builder's outbox" (
   routine: Routine,
   has_started: Bool,
+  hired: Kind?,
 ) {
   var state = Hall {}, tx = Tx.for_test(), now = Clock.monotonic()
   names = Who.all.map(who => Name(who.name))
   for name in names { expect state.arrive(edit tx, name) }
   for name in names[..3] { state.try_to(name, :join("pagoda"), now) }
+  if hired is some(kind) { state.try_to("bob", :hire(kind), now) }
   if has_started { state.try_to("ann", :start, now) }
 
   loop {
@@ -143,25 +152,46 @@ test "nothing that the others do can overflow a builder's outbox" (
   }
 }
 
-type Visit = join | leave | reconnect | rejoin | start | dismiss | lash | blunder | finish
+type Visit =
+  | join
+  | leave
+  | reconnect
+  | rejoin
+  | hire(Kind)
+  | fire(Kind)
+  | start
+  | dismiss
+  | lash
+  | blunder
+  | finish
+
 type Visits = List<(Who, Visit)> where it.size <= 40
 
 const tower_poles: List<Pole> = poles_of(tower)
 
 // A plain model of one site, whose games all build the tower. `turns` has the builders of the game
 // that's under way, from the one whose turn it is.
-type Line { names: List<Name> = [], opener: Name? = none, turns: List<Name> = [], poles: Int = 0 }
+type Line { names: List<Text> = [], opener: Text? = none, turns: List<Text> = [], poles: Int = 0 }
 
 fn Line.is_playing(self) -> Bool { @turns.size >= 2 and @poles < tower_poles.size }
 
-fn Line.join(edit self, name: Name) {
+fn Line.join(edit self, name: Text) {
   if not @is_playing() and @names.size < 4 { @names.push_unique(name) }
 }
 
-fn Line.leave(edit self, name: Name) {
+fn Line.leave(edit self, name: Text) {
   @names.retain(other => other != name)
   @turns.retain(other => other != name)
-  if @names.is_empty() { @opener = none }
+  if @names.all(other => other.contains("-")) { self = Line {} }
+}
+
+fn Line.hire(edit self, hirer: Name, kind: Kind) {
+  free = [1, 2, 3, 4].map(number => "{kind.name}-{number}").filter(name => not @names.has(name))
+  if @names.has(hirer) { @join(free[0]) }
+}
+
+fn Line.fire(edit self, firer: Name, name: Text) {
+  if @names.has(firer) and not @is_playing() { @names.retain(other => other != name) }
 }
 
 fn Line.start(edit self, starter: Name) {
@@ -171,10 +201,16 @@ fn Line.start(edit self, starter: Name) {
   @poles = 0
 }
 
-// The builder who has the turn lashes the next pole, both in the hall and in the model.
+// The builder who has the turn lashes the next pole, both in the hall and in the model. A computer
+// builder isn't asked to choose.
 fn Line.lash(edit self, edit state: Hall, now: MonotonicTime) {
   var tx = Tx.for_test()
-  state.obey(edit tx, @turns[0], :lash(tower_poles[@poles]), now)
+  if Name.of(@turns[0]) is some(person) {
+    state.obey(edit tx, person, :lash(tower_poles[@poles]), now)
+  } else {
+    state.act_at_site(edit tx, "pagoda", site => site.lash(@turns[0], tower_poles[@poles], now))
+  }
+
   if @poles == 0 { @opener = @turns[0] }
   @poles += 1
   @turns.push(@turns.remove(0))
@@ -208,6 +244,14 @@ test "however builders come and go, each game is played in the order of the line
         line.leave(name)
         line.join(name)
       }
+      :hire(kind) => {
+        state.try_to(name, :hire(kind), now)
+        line.hire(name, kind)
+      }
+      :fire(kind) => {
+        state.try_to(name, :fire("{kind.name}-1"), now)
+        line.fire(name, "{kind.name}-1")
+      }
       :start => {
         state.try_to(name, :start, now)
         line.start(name)
@@ -222,6 +266,8 @@ test "however builders come and go, each game is played in the order of the line
       :finish => while line.is_playing() { line.lash(edit state, now) }
     }
 
+    awaited = line.turns.first_items(1).filter(each => line.is_playing() and each.contains("-"))
+    expect state.computer_turns(now + 2s).map(((_, turn)) => turn.name) == awaited
     expect state.sites.has("pagoda") == not line.names.is_empty()
     site = state.sites.get("pagoda") else continue
     expect site.builders == line.names

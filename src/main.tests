@@ -680,6 +680,9 @@ test "a builder who keeps hiring and firing can't get another disconnected" with
   })
 }
 
+// A read ends 100 ms after its last byte.
+fn last_heard() -> MonotonicTime { Clock.monotonic() - 100ms }
+
 // Keeps sending `typed`, and reads until a computer builder's move has been announced. That has to
 // come one to two seconds after `began`.
 fn await_move(reader: Str, mover: Str, began: MonotonicTime, typed: Str = "") -> Text {
@@ -689,7 +692,7 @@ fn await_move(reader: Str, mover: Str, began: MonotonicTime, typed: Str = "") ->
     expect Clock.monotonic() - began <= 2s
   }
 
-  expect Clock.monotonic() - began >= 1s + 100ms  // A read ends 100 ms after its last byte.
+  expect last_heard() - began >= 1s
   heard
 }
 
@@ -782,7 +785,7 @@ test "computer builders move in turn, and then wait for a person however long" w
     ann_hires(["master", "master"])
     expect_start("ann", ["ann", "master-1", "master-2"])
     expect await_move("ann", "master-1", ann_opens()).starts_with("master-1 lashed b0 a1 ")
-    expect await_move("ann", "master-2", Clock.monotonic() - 100ms).ends_with("It's ann's turn.\n")
+    expect await_move("ann", "master-2", last_heard()).ends_with("It's ann's turn.\n")
     wait(10m)
     expect receive("ann") == ""
     expect send("ann", "board").ends_with("\nIt's ann's turn.\n")
@@ -794,19 +797,21 @@ test "computer builders move in turn, and then wait for a person however long" w
   })
 }
 
-// Plays the referee's next move. A person lashes any pole that fits, and a computer builder has to
-// choose one of the referee's best. Its turn began as the last read ended, 100 ms ago.
-fn play_a_move(edit model: Referee, edit rng: random.Rng) {
+// Plays the turn that began at `began`. A person lashes any pole that fits, and a computer builder
+// has to choose one of the referee's best.
+fn play_a_move(edit model: Referee, edit rng: random.Rng, edit began: MonotonicTime) {
   mover = model.waiting[0]
   (kind, number) = mover.cut('-')
   if number is none {
     pole = rng.choice(model.choices()) else panic("the game is stuck")
     headline = model.lash(pole)
+    began = Clock.monotonic()
     return expect_news(model, headline, mover, send(mover, ends_of(pole)))
   }
 
   reader = model.people()[0]
-  news = await_move(reader, mover, Clock.monotonic() - 100ms)
+  news = await_move(reader, mover, began)
+  began = last_heard()
   pole = pole_of(news.trim_prefix("{mover} lashed ")[..5])
   expect model.best_poles(kind).has(pole)
   headline = model.lash(pole)
@@ -815,8 +820,8 @@ fn play_a_move(edit model: Referee, edit rng: random.Rng) {
 
 fn play_out(order: [Str], edit rng: random.Rng) {
   expect_start("ann", order)
-  var model = Referee(order.map(name => Text(name)))
-  while not model.is_over() { play_a_move(edit model, edit rng) }
+  var model = Referee(order.map(name => Text(name))), began = last_heard()
+  while not model.is_over() { play_a_move(edit model, edit rng, edit began) }
 }
 
 test "a computer builder opens in its turn, and is the last opener by name once it's fired"
@@ -832,5 +837,45 @@ test "a computer builder opens in its turn, and is the last opener by name once 
 
     // It stays for the next game without being hired again.
     expect_start("ann", ["master-1", "ann"])
+  })
+}
+
+test "in a random game with computer builders, each moves on time and as the referee allows" (
+  seed: u32,
+) with scenarios {
+  set_time_limit(120s)
+  with_server(() => {
+    var rng = random.new(seed), names: List<Text> = ["ann"]
+    ann_hires([])
+    for person in ["bob", "cy", "di"][..rng.between(1, 3)] {
+      if rng.below(3) == 0 {
+        sign_in([person])
+        _ = send(person, "join pagoda")
+        names.push(person)
+      } else {
+        kind = if rng.below(2) == 0 { "master" } else { "apprentice" }
+        _ = send("ann", "hire {kind}")
+        names.push("{kind}-{names.count(name => name.starts_with(kind)) + 1}")
+      }
+    }
+
+    var model = Referee(names)
+    for name in model.people() { _ = receive(name) }
+    started = send("ann", "start")
+    var began = last_heard()
+    for name in model.people()[1..] { expect receive(name) == started }
+    while not model.is_over() {
+      leaver = rng.choice(model.people()) else panic("nobody is left")
+      if model.people().size == 1 or rng.below(30) > 0 {
+        play_a_move(edit model, edit rng, edit began)
+        continue
+      }
+
+      if leaver == model.waiting[0] { began = Clock.monotonic() }
+      model.leave(leaver)
+      close(leaver)
+      reader = model.people()[0]
+      expect_news(model, "{leaver} left.", reader, receive(reader))
+    }
   })
 }
