@@ -1,11 +1,15 @@
-// Tries the built server on real sockets: many whole games at once, a player who never reads, and
-// the longest line. It's run with the program's path in PROGRAM and a free port in PORT.
+// Tries the built server on real sockets: many whole games at once, with and without masters, a
+// player who never reads, and the longest line. It's run with the program's path in PROGRAM and a
+// free port in PORT.
 import exec
 import net
+import random
 import settings
 import tasks
+import ../src/grid
 
 const site_count = 100
+const master_count = 50
 
 // A narrow tower, in which every second pole captures a joint.
 const tower = "a0 a1,b0 a1,b0 b1,a1 b1,a1 a2,b1 a2,b1 b2,a2 b2,a2 a3,b2 a3,b2 b3,a3 b3,"
@@ -22,20 +26,22 @@ fn Client.new(port: net.Port, name: Str) -> Client {
 
 fn Client.send(self, line: Str) { @connection.add("{line}\n".bytes) }
 
-// Reads up to the end of `expected`.
-fn Client.wait_for(edit self, expected: Str) {
+fn Client.wait_for(edit self, expected: Str) { _ = @read_until(expected) }
+
+// Reads up to the end of `expected`, and returns what came before it.
+fn Client.read_until(edit self, expected: Str) -> Text {
   loop {
-    if @unread.cut_text(expected).1 is some(rest) {
+    if @unread.cut_text(expected) is (before, some(rest)) {
+      text = Text(before)
       @unread = Text(rest)
-      return
+      return text
     }
 
     @unread.add((@connection.next() else panic("closed before `{expected}`")).utf8_lossy())
   }
 }
 
-fn play_a_game(port: net.Port, site: Int) {
-  names = List.filled_by(4, seat => "s{site}b{seat}")
+fn gather(port: net.Port, site: Int, names: [Text]) -> List<Client> {
   var clients = List<Client>()
   for name in names {
     var client = Client(port, name)
@@ -44,6 +50,12 @@ fn play_a_game(port: net.Port, site: Int) {
     clients.push(client)
   }
 
+  clients
+}
+
+fn play_a_game(port: net.Port, site: Int) {
+  names = List.filled_by(4, seat => "s{site}b{seat}")
+  var clients = gather(port, site, names)
   clients[0].send("start")
   for turn, pole in tower.split(',').list() {
     clients[turn % 4].wait_for("It's {names[turn % 4]}'s turn.")
@@ -52,6 +64,52 @@ fn play_a_game(port: net.Port, site: Int) {
 
   for edit client in clients {
     client.wait_for("Game over. {names[1]} wins with 21 points.")
+  }
+}
+
+// Reads to the end of the next picture, and returns whether the game goes on.
+fn Client.read_position(edit self) -> Bool {
+  @wait_for("a     b     c     d     e")
+  @wait_for("\n")
+  not @read_until("\n").starts_with("Game over.")
+}
+
+// Lashes the first of these poles that's accepted, and returns when it was sent.
+fn Client.lash_any(edit self, poles: [Text]) -> MonotonicTime {
+  for pole in poles {
+    sent = Clock.monotonic()
+    @send(pole)
+    reply = @read_until("\n")
+    if Clock.monotonic() - sent > 1s { panic("a command took {Clock.monotonic() - sent}") }
+    if reply.contains(" lashed ") { return sent }
+  }
+
+  panic("no pole was accepted")
+}
+
+// Three people play a master. They build high before they build wide, which leaves it the most
+// poles to think about.
+fn play_a_master(port: net.Port, site: Int) {
+  var rng = random.new(site), others = grid.all_poles.map(pole => pole.name())
+  rng.shuffle(edit others)
+  poles = tower.split(',').map(pole => Text(pole)).filter(pole => not pole.contains("6")) + others
+  var clients = gather(port, site, List.filled_by(3, seat => "s{site}b{seat}"))
+  clients[0].send("hire master\nstart")
+  var turn = 0, began = Clock.monotonic()
+  loop {
+    for edit client in clients {
+      if not client.read_position() { return }
+    }
+
+    if turn % 4 < 3 {
+      began = clients[turn % 4].lash_any(poles)
+    } else {
+      clients[0].wait_for("master-1 lashed")
+      took = Clock.monotonic() - began
+      if took < 1s or took > 2s { panic("a master moved after {took}") }
+    }
+
+    turn += 1
   }
 }
 
@@ -67,6 +125,7 @@ fn main() {
   deaf = Client(port, "deaf")
   deaf.send("rules\n".repeat(10_000))
   _ = tasks.map_index(site_count, site => play_a_game(port, site))
+  _ = tasks.map_index(master_count, site => play_a_master(port, site_count + site))
 
   var wordy = Client(port, "wordy")
   wordy.send("help".pad_start(256))
