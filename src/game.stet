@@ -72,6 +72,12 @@ pub spec fn Game.joints_of(self, seat: Seat) -> [Joint] {
 
 pub spec fn height_of(joints: [Joint]) -> Int { joints.sum(joint => joint / grid.column_count) }
 
+// The points that a pole would capture.
+pub spec fn points_for(scaffold: Scaffold, pole: Pole) -> Int {
+  grown = scaffold.with_pole(pole)
+  height_of(grid.all_joints.filter(joint => grown.is_fixed(joint) and not scaffold.is_fixed(joint)))
+}
+
 pub fn Game.score(self, seat: Seat) -> Int {
   claim result == height_of(@joints_of(seat))
 
@@ -124,6 +130,10 @@ pub fn Game.lash(edit self, seat: Seat, pole: Pole) -> Move fails Refusal {
   claim if succeeds { @scaffold == (old @scaffold).with_pole(pole) }
   claim if succeeds {
     @is_after_move(old self, seat, pole) and result.tells(old self, self, seat)
+  }
+
+  claim if succeeds {
+    height_of(result.captured) == points_for(old @scaffold, pole)
   }
 
   // A pole that removes no freedom captures nothing.

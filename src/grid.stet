@@ -49,8 +49,31 @@ pub fn pole_between(a: Joint, b: Joint) -> Pole? {
 
 pub fn Pole.name(self) -> Text { "{joint_name(@low)} {joint_name(@high)}" }
 
-pub const all_poles: List<Pole> =
+// The build checks that none is left out.
+pub type AllPoles = List<Pole> where has_every_pole(it)
+
+pub const all_poles: AllPoles =
   all_joints.flat_map(low => all_joints[low..].filter_map(high => pole_between(low, high)))
+
+pub proof fn is_listed(pole: Pole) { claim all_poles.has(pole) }
+
+fn has_every_pole(poles: [Pole]) -> Bool {
+  claim if result {
+    every pole: Pole { poles.has(pole) }
+  }
+
+  for low in 0..joint_count {
+    invariant every pole: Pole { pole.low >= low or poles.has(pole) }
+
+    for high in 0..joint_count {
+      invariant every pole: Pole { pole.low != low or pole.high >= high or poles.has(pole) }
+
+      if pole_between(low, high) is some(pole) and not poles.has(pole) { return false }
+    }
+  }
+
+  true
+}
 
 // There are 7 rows of 4 across, 6 rows of 5 up, and 24 squares with two diagonals each.
 expect all_poles.size == 28 + 30 + 48
