@@ -86,7 +86,10 @@ pub fn Hall.obey(edit self, edit tx: Tx, name: Name, order: Command, now: Monoto
       and (fails or @is_after_joining(old self, name, site_name))
     :leave => succeeds == (here is not none)
       and (fails or (here is some(site_name) and @is_after_leaving(old self, name, site_name, now)))
-    :hire(_) | :fire(_) => @keeps_players(old self, but: none)
+    :hire(kind) => succeeds == (old self).allows_hiring(name)
+      and (fails or @is_after_hiring(old self, name, kind))
+    :fire(who) => succeeds == (old self).allows_firing(name, who)
+      and (fails or @is_after_firing(old self, name, who, now))
     :start =>
       succeeds == (old self).allows_start(name) and (fails or @is_after_start(old self, name, now))
     :lash(pole) => succeeds == (old self).allows_move(name, pole)
@@ -151,6 +154,9 @@ fn Hall.join(edit self, edit tx: Tx, name: Name, site_name: Name, now: Monotonic
 }
 
 fn Hall.hire(edit self, edit tx: Tx, name: Name, kind: Kind) fails Refused {
+  claim succeeds == (old self).allows_hiring(name)
+  claim if fails { @keeps_all(old self) } else { @is_after_hiring(old self, name, kind) }
+
   site_name = @site_of(name)
   @check_backlog(@sites.at(site_name))
   @act_at_site(edit tx, site_name, site => site.hire(name, kind))
@@ -168,6 +174,9 @@ fn Hall.has_straggler(self, site: Site) -> Bool {
 }
 
 fn Hall.fire(edit self, edit tx: Tx, name: Name, who: Text, now: MonotonicTime) fails Refused {
+  claim succeeds == (old self).allows_firing(name, who)
+  claim if fails { @keeps_all(old self) } else { @is_after_firing(old self, name, who, now) }
+
   @act_at_site(edit tx, @site_of(name), site => site.fire(name, who, now))
 }
 
@@ -201,10 +210,24 @@ pub fn Hall.lash_for_computer(
   choice: Choice,
   now: MonotonicTime,
 ) {
+  claim if (old @sites).get(site_name) is some(site) and site.computer_turn(now) == choice.turn {
+    @is_after_computer_move(old self, site_name, choice, now)
+  } else {
+    @keeps_all(old self)
+  }
+
   if @sites.get(site_name)?.computer_turn(now) != choice.turn { return }
   @act_at_site(edit tx, site_name, site => site.lash(choice.turn.name, choice.pole, now)) catch _ {
     panic("a computer builder's pole always fits")
   }
+
+  spec was = (old @sites).at(site_name)
+  spec after = @sites.at(site_name)
+  prove was.is_at(choice.turn) and was.has_awaited_computer(1s, now)
+  prove computer.is_best(choice.turn.kind, choice.turn.scaffold, choice.pole)
+  prove was.allows_move(choice.turn.name, choice.pole)
+  prove after.is_after_move(was, choice.turn.name, choice.pole, now)
+  prove @keeps_players(old self, but: none) and @keeps_sites(old self, but: site_name)
 }
 
 fn Hall.dismiss(edit self, edit tx: Tx, asker: Name, now: MonotonicTime) fails Refused {
@@ -219,6 +242,7 @@ fn Hall.dismiss(edit self, edit tx: Tx, asker: Name, now: MonotonicTime) fails R
 
 fn Hall.remove_from_site(edit self, edit tx: Tx, name: Text, site_name: Name, now: MonotonicTime) {
   claim @is_after_leaving(old self, name, site_name, now)
+  claim if Name.of(name) is some(person) { @players.has(person) }
 
   if Name.of(name) is some(person) { @players.at_to_edit(person).site = none }
   @act_at_site(edit tx, site_name, site => site.leave(name, now))
@@ -233,12 +257,12 @@ fn Hall.act_at_site<E>(edit self, edit tx: Tx, site_name: Name, act: fn(edit Sit
 }
 
 fn Hall.tell_site(edit self, edit tx: Tx, site_name: Name, message: Str) {
-  claim @has_told_just(old self, @sites.at(site_name).builders, message)
+  claim @has_told_just(old self, @sites.at(site_name).people(), message)
   claim identical(@sites, old @sites) and @keeps_players(old self, but: none)
 
   people = @sites.at(site_name).people()
   for at, name in people {
-    invariant @has_told_just(old self, people[..at].map(each => Text(each)), message)
+    invariant @has_told_just(old self, people[..at], message)
     invariant identical(@sites, old @sites) and @keeps_players(old self, but: none)
 
     @tell(edit tx, name, message)

@@ -5,7 +5,7 @@ part of hall
 spec fn Hall.is_in_order(self) -> Bool {
   every site_name: Name {
     (if @sites.get(site_name) is some(site) {
-      any name: Name { site.builders.has(name) }
+      site.builders.any(name => Name.of(name) is not none)
     })
       and every name: Name {
         (@site_name_of(name) == site_name)
@@ -16,10 +16,18 @@ spec fn Hall.is_in_order(self) -> Bool {
 
 pub proof fn begins_in_order() { claim Hall {}.is_in_order() }
 
-// A game only ever waits for a player who is connected, and at that site to make the move.
+// A game only ever waits for a person who is connected, and at that site to make the move.
 pub proof fn never_waits_for_a_ghost(hall: Hall, site_name: Name, name: Name) {
   require hall.is_in_order(), hall.sites.get(site_name) is some(site) and site.is_turn_of(name)
   claim hall.site_name_of(name) == site_name
+}
+
+// Every site has a person who is connected, so no game or computer builder outlasts the last one.
+pub proof fn never_outlasts_its_people(hall: Hall, site_name: Name) {
+  require hall.is_in_order(), hall.sites.has(site_name)
+  claim any name: Name {
+    hall.players.has(name) and hall.site_name_of(name) == site_name
+  }
 }
 
 spec fn Hall.site_name_of(self, name: Name) -> Name? { (try @players.get(name)).site }
@@ -49,12 +57,31 @@ spec fn Hall.keeps_players(self, before: Hall, but: Name?) -> Bool {
 }
 
 spec fn Hall.allows_joining(self, name: Name, site_name: Name) -> Bool {
-  @site_name_of(name) is none
-    and if @sites.get(site_name) is some(site) {
-      site.allows_joining() and every builder in site.builders {
-        if @players.get(builder) is some(player) { player.outbox.text.size <= 32 << 10 }
-      }
+  @site_name_of(name) is none and if @sites.get(site_name) is some(site) { @allows_newcomer(site) }
+}
+
+spec fn Hall.allows_newcomer(self, site: Site) -> Bool {
+  site.allows_joining() and every name: Name {
+    if site.builders.has(name) and @players.get(name) is some(player) {
+      player.outbox.text.size <= 32 << 10
     }
+  }
+}
+
+spec fn Hall.allows_hiring(self, name: Name) -> Bool {
+  @site_with(name) is some(site) and @allows_newcomer(site)
+}
+
+spec fn Hall.is_after_hiring(self, before: Hall, name: Name, kind: Kind) -> Bool {
+  @keeps_players(before, but: none)
+    and @keeps_sites(before, but: before.site_name_of(name))
+    and before.site_with(name) is some(was)
+    and @site_with(name) is some(site)
+    and site.is_after_hiring(was, kind)
+}
+
+spec fn Hall.allows_firing(self, name: Name, who: Text) -> Bool {
+  @site_with(name) is some(site) and site.allows_firing(who)
 }
 
 // Whether this player is now the last in line at that site, and nobody else has moved.
@@ -70,8 +97,22 @@ spec fn Hall.is_after_joining(self, before: Hall, name: Name, site_name: Name) -
     }
 }
 
-// Whether this player has gone from that site, which closed if they were the last, and nobody else
-// has moved.
+spec fn Hall.is_after_firing(
+  self,
+  before: Hall,
+  name: Name,
+  who: Text,
+  now: MonotonicTime,
+) -> Bool {
+  @keeps_players(before, but: none)
+    and @keeps_sites(before, but: before.site_name_of(name))
+    and before.site_with(name) is some(was)
+    and @site_with(name) is some(site)
+    and site.is_after_leaving(was, who, now)
+}
+
+// Whether this builder has gone from that site, which closed if no other person was there, and
+// nobody else has moved.
 spec fn Hall.is_after_leaving(
   self,
   before: Hall,
@@ -114,7 +155,32 @@ spec fn Hall.is_after_move(self, before: Hall, name: Name, pole: Pole, now: Mono
     and site.is_after_move(was, name, pole, now)
     and any message: Text {
       site.is_news_of_move(was, name, pole, message)
-        and @has_told_just(before, site.builders, message)
+        and @has_told_just(before, site.people(), message)
+    }
+}
+
+// Whether the computer builder whose turn it has been for a second has lashed one of its best
+// poles, by the rules for a person's move, and with the same announcement.
+spec fn Hall.is_after_computer_move(
+  self,
+  before: Hall,
+  site_name: Name,
+  choice: Choice,
+  now: MonotonicTime,
+) -> Bool {
+  turn = choice.turn
+  @keeps_players(before, but: none)
+    and @keeps_sites(before, but: site_name)
+    and before.sites.get(site_name) is some(was)
+    and @sites.get(site_name) is some(site)
+    and was.is_at(turn)
+    and was.has_awaited_computer(1s, now)
+    and computer.is_best(turn.kind, turn.scaffold, choice.pole)
+    and was.allows_move(turn.name, choice.pole)
+    and site.is_after_move(was, turn.name, choice.pole, now)
+    and any message: Text {
+      site.is_news_of_move(was, turn.name, choice.pole, message)
+        and @has_told_just(before, site.people(), message)
     }
 }
 
@@ -142,7 +208,7 @@ spec fn Hall.has_told(self, before: Hall, name: Name, message: Str) -> Bool {
 }
 
 // Whether each of these players has been told once, and nobody else has been told anything.
-spec fn Hall.has_told_just(self, before: Hall, names: [Text], message: Str) -> Bool {
+spec fn Hall.has_told_just(self, before: Hall, names: [Name], message: Str) -> Bool {
   every name: Name {
     if names.has(name) {
       @has_told(before, name, message)

@@ -72,6 +72,15 @@ pub spec fn Scaffold.fits(self, pole: Pole) -> Bool {
     }
 }
 
+pub proof fn same_poles_fit(a: Scaffold, b: Scaffold, pole: Pole) {
+  require a == b, a.fits(pole)
+  claim b.fits(pole)
+
+  prove every each: Pole { a.poles.has(each) == b.poles.has(each) }
+  prove every level: Int { a.has_fixed_level(level) == b.has_fixed_level(level) }
+  prove every other in a.poles { b.poles.has(other) }
+}
+
 // Says why a pole can't be added, or returns none if it can.
 pub fn Scaffold.misfit(self, pole: Pole) -> Misfit? {
   claim (result is none) == @fits(pole)

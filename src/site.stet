@@ -3,10 +3,11 @@
 part proofs/site
 
 import ./command { Name, Refused, refused }
-import ./computer { Kind, Turn }
+import ./computer { Choice, Kind, Turn }
 import ./game { Builder, Game, Move, Seat, max_builders, min_builders }
 import ./grid { Pole }
 import ./news
+import ./scaffold
 
 // A computer builder moves one to two seconds into its turn. This is a little over one, as people
 // count from when they hear of the turn, and it leaves the rest for thinking.
@@ -22,6 +23,7 @@ pub type Site {
   turn_began: MonotonicTime,
 }
   claim @builders.size <= max_builders and @builders.all_distinct(name => name)
+  claim every name in @builders { is_person(name) != is_computer(name) }
 
   // The builders at the site are just those who are still in its game, until that ends.
   claim if @game is some(game) { game.builders.all_distinct(builder => builder.name) }
@@ -52,6 +54,10 @@ pub type Site {
     }
   }
 
+pub spec fn is_person(name: Text) -> Bool { Name.of(name) is not none }
+
+pub spec fn is_computer(name: Text) -> Bool { computer.kind_of(name) is not none }
+
 pub fn Site.new(now: MonotonicTime) -> Site { Site { turn_began: now } }
 
 // Whether a game is under way, and waiting for this builder.
@@ -72,7 +78,12 @@ spec fn Site.awaits_first_pole(self) -> Bool {
 // Returns the builder nearest the front who isn't the last opener.
 spec fn Site.due_to_open(self) -> Text? { @builders.first_where(name => name != @last_opener) }
 
-pub fn Site.people(self) -> List<Name> { @builders.filter_map(name => Name.of(name)) }
+pub fn Site.people(self) -> List<Name> {
+  claim every name: Name { result.has(name) == @builders.has(name) }
+  claim result.all_distinct(name => name)
+
+  @builders.filter_map(name => Name.of(name))
+}
 
 pub fn Site.has_room(self) -> Bool { @builders.size < max_builders and not @is_playing() }
 
@@ -85,7 +96,9 @@ pub spec fn Site.is_after_joining(self, before: Site, name: Text) -> Bool {
     and @turn_began == before.turn_began
 }
 
+// allow(slow-guard): a site has at most four builders, and the news lists them all anyway.
 pub fn Site.join(edit self, name: Name) -> Text fails Refused {
+  require not @builders.has(name)
   claim succeeds == (old self).allows_joining()
   claim if fails { identical(self, old self) } else { @is_after_joining(old self, name) }
 
@@ -93,15 +106,23 @@ pub fn Site.join(edit self, name: Name) -> Text fails Refused {
   "{name} joined. {@roll_call()}"
 }
 
+pub spec fn Site.is_after_hiring(self, before: Site, kind: Kind) -> Bool {
+  @builders.last() is some(name)
+    and computer.kind_of(name) == kind
+    and @is_after_joining(before, name)
+}
+
 pub fn Site.hire(edit self, hirer: Name, kind: Kind) -> Text fails Refused {
+  claim succeeds == (old self).allows_joining()
+  claim if fails { identical(self, old self) } else { @is_after_hiring(old self, kind) }
+
   name = kind.free_name(@builders)
   @admit(name)
   "{hirer} hired {name}. {@roll_call()}"
 }
 
-// allow(slow-guard): a site has at most four builders, and the news lists them all anyway.
 fn Site.admit(edit self, name: Text) fails Refused {
-  require not @builders.has(name)
+  proved require not @builders.has(name) and is_person(name) != is_computer(name)
   claim succeeds == (old self).allows_joining()
   claim if fails { identical(self, old self) } else { @is_after_joining(old self, name) }
 
@@ -153,7 +174,14 @@ pub fn Site.leave(edit self, name: Text, now: MonotonicTime) -> Text {
   "{name} left."
 }
 
+pub spec fn Site.allows_firing(self, name: Text) -> Bool {
+  not @is_playing() and @builders.has(name) and not is_person(name)
+}
+
 pub fn Site.fire(edit self, firer: Name, name: Text, now: MonotonicTime) -> Text fails Refused {
+  claim succeeds == (old self).allows_firing(name)
+  claim if fails { identical(self, old self) } else { @is_after_leaving(old self, name, now) }
+
   if @is_playing() { fail game_under_way() }
   if computer.kind_of(name) is none or not @builders.has(name) {
     fail refused("No computer builder here has that name.")
@@ -250,8 +278,38 @@ pub fn Site.lash(edit self, name: Text, pole: Pole, now: MonotonicTime) -> Text 
   news.of_turn(name, pole, move, game)
 }
 
+// Whether the game has been waiting this long for a builder who isn't a person.
+pub spec fn Site.has_awaited_computer(self, wait: Duration, now: MonotonicTime) -> Bool {
+  @game is some(game)
+    and not game.is_over()
+    and not is_person(game.builders[game.turn].name)
+    and now - @turn_began >= wait
+}
+
+// Whether `turn` has the name and kind of the builder who is to play, and the scaffold as it
+// stands.
+pub spec fn Site.is_at(self, turn: Turn) -> Bool {
+  @is_turn_of(turn.name)
+    and computer.kind_of(turn.name) == turn.kind
+    and @game is some(game)
+    and turn.scaffold == game.scaffold
+}
+
+// A move that's due is never refused, so a game can't get stuck on one.
+pub proof fn choice_is_allowed(site: Site, choice: Choice) {
+  require site.is_at(choice.turn)
+  claim site.allows_move(choice.turn.name, choice.pole)
+
+  if site.game is some(game) {
+    scaffold.same_poles_fit(choice.turn.scaffold, game.scaffold, choice.pole)
+  }
+}
+
 // Returns the turn of the computer builder that the game is waiting for, once its pause is over.
 pub fn Site.computer_turn(self, now: MonotonicTime) -> Turn? {
+  claim if result is some(turn) { @is_at(turn) and @has_awaited_computer(1s, now) }
+  claim if @has_awaited_computer(1100ms, now) { result is not none }
+
   game = try @game
   name = game.builders[game.turn].name
   kind = try computer.kind_of(name)
