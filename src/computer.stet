@@ -63,7 +63,7 @@ pub fn Turn.choose(self, seed: Int) -> Choice {
 
   var rng = random.new(seed), order = copy grid.all_poles
   rng.shuffle(edit order)
-  prove every pole: Pole { order.has(pole) } by { grid.is_listed(pole) }
+  prove every pole: Pole { order.has(pole) }
   Choice { turn: self, pole: best_pole(@kind, @scaffold, order) }
 }
 

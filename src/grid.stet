@@ -55,8 +55,6 @@ pub type AllPoles = List<Pole> where has_every_pole(it)
 pub const all_poles: AllPoles =
   all_joints.flat_map(low => all_joints[low..].filter_map(high => pole_between(low, high)))
 
-pub proof fn is_listed(pole: Pole) { claim all_poles.has(pole) }
-
 fn has_every_pole(poles: [Pole]) -> Bool {
   claim if result {
     every pole: Pole { poles.has(pole) }

@@ -77,7 +77,6 @@ pub proof fn same_poles_fit(a: Scaffold, b: Scaffold, pole: Pole) {
   claim b.fits(pole)
 
   prove every each: Pole { a.poles.has(each) == b.poles.has(each) }
-  prove every level: Int { a.has_fixed_level(level) == b.has_fixed_level(level) }
   prove every other in a.poles { b.poles.has(other) }
 }
 
