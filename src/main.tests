@@ -879,3 +879,23 @@ test "in a random game with computer builders, each moves on time and as the ref
     }
   })
 }
+
+test "a computer builder's games differ, as it may open with any of the 13 poles" with scenarios {
+  with_server(() => {
+    kind = each("master", "apprentice")
+    sign_in(["ann"])
+    var openings = Set<Text>()
+    for _ in 0..300 {
+      // When ann leaves, the computer builder is at the front.
+      _ = send("ann", "join pagoda\nhire {kind}")
+      _ = send("bob", "bob\njoin pagoda")
+      _ = send("ann", "leave")
+      _ = send("bob", "start")
+      openings.add(await_move("bob", "{kind}-1", last_heard()).lines()[0])
+      close("bob")
+      if openings.size == 13 { break }
+    }
+
+    expect openings.size == 13
+  })
+}
