@@ -13,6 +13,11 @@ are no passwords, and nothing is saved.
 
 Sites are public. Anyone may join one that has room, with no limit on how often, and none is unlisted.
 
+To play alone, or to fill a place, type `hire apprentice` or `hire master` at a site. An apprentice
+takes the most points that it can, and a master also weighs what it leaves the next builder. Each
+moves one to two seconds into its turn. `fire master-1` sends one away between games, and they all go
+when the site's last person does.
+
 ## The game
 - The grid has columns a to e, and levels 0 (the ground) to 6. A pole joins two joints that are next
   to each other: across, up or diagonally.
@@ -61,15 +66,16 @@ when 2n - 3 useful poles join them (src/counting.stet).
 - A move is accepted just when its sender's game is under way, it's their turn and the pole fits by
   the rules above. It's played in their own seat.
 - The news of a move is made from just the joints whose owner changed, and the points by which the
-  mover's score rose. It goes once into the outbox of each builder at that site, unless they have
+  mover's score rose. It goes once into the outbox of each person at that site, unless they have
   quit or fallen too far behind, and into nobody else's.
 - A command that's refused changes no site and no player, and no command changes any site but the one
   that its sender is at or is joining.
 - A dismissal is granted just when another builder at the site has had the turn for five minutes, and
   that's the builder who goes. The five minutes begin again with a new game, a move, or the leaving
   of the builder whose turn it was, and with nothing else.
-- Each player is listed by just the site that they're at, and a site lasts until its last builder
-  goes. A game never waits for someone who has left it or disconnected.
+- Each player is listed by just the site that they're at, and a site lasts just until its last
+  person goes, taking its game and its computer builders with it. A game never waits for someone who
+  has left it or disconnected.
 - A site's last opener is whoever last lashed a game's first pole there. Nothing else changes that
   while the site stays open: not a start, a refused move, or anyone's coming or going.
 - A game starts with the turn of the builder who is due, the one nearest the front who isn't the last
@@ -79,9 +85,21 @@ when 2n - 3 useful poles join them (src/counting.stet).
 - A player who isn't at a site can join one just when it has room, has no game under way, and has no
   builder with more than 32 KB of news waiting.
 
+**Computer builders.**
+- Hiring is accepted from someone at a site just when a newcomer could join it, and puts a builder of
+  that kind at the back. Firing is accepted just for a computer builder at the sender's site, with no
+  game under way, and counts as its leaving.
+- A computer builder lashes only on its own turn, once that has lasted a second. Its pole is one that
+  a person could have lashed, and is played and announced as theirs would be. No pole that they could
+  have lashed is better by its kind's measure.
+- Once a game has waited 1.1 seconds for a computer builder, its site says that the move is due. A
+  pole that's chosen for that move can't be refused, and one chosen for any other changes nothing.
+  Finding those sites, and making the moves in time, are only tested.
+
 ### Where the proofs stop
 - They're about calls that return. That the pebble search ends, and that nothing panics, are only
-  tested. A panic would drop that command and disconnect its sender.
+  tested. A panic would drop that command and disconnect its sender. A computer builder's move would
+  be logged and tried again.
 - They begin at the hall's methods, with a name, a command and a time. They take on trust that
   Stet's `shared_state` keeps the hall unchanged from one of those calls to the next.
 - They end at the outbox, and say nothing of the words in it.
@@ -95,10 +113,13 @@ No rule of the game is left to a check at run time.
 - The words for captures, points, scores, turns and winners. Random games are played against the
   server, and compared with a plain referee that uses that model.
 - The picture, whose every joint and pole is compared with the referee's in random games.
-- Which joints are next to each other, and that the grid's list of poles leaves none out.
+- Which joints are next to each other.
 - That there's always a move to play, and which reason a refusal gives.
 - That other players can't overflow a builder's outbox, and so get them disconnected.
 - The order of those behind the opener, and that a site which has closed remembers nothing.
+- That a computer builder does move within two seconds, whoever comes or goes, and with 50 sites
+  playing against masters on the built server.
+- That it picks evenly among its best poles, and the number in its name.
 - Reading names and commands, passing on the right name and time, noticing a disconnection, sending
   the outbox, races between players, and 100 games at once.
 
@@ -107,6 +128,7 @@ No rule of the game is left to a check at run time.
 |-|-|
 | grid, pebbles | joints and poles, and the pebble game |
 | scaffold, game | where a pole may go, and turns, captures and scores |
+| computer, autoplay | how a computer builder chooses, and the task that makes its moves |
 | picture, news | what builders are shown |
 | command, site, hall | what they can type, one group of builders, and the state that all share |
 | talk, main | one connection, and the listener |
