@@ -1,7 +1,10 @@
 # Notes
 
 ## Open questions about the spec
-None.
+- What should happen to a remark when someone at the site is far behind on their news? The ticket
+  has everyone hear every remark, but then a flood of them would overflow a slower reader's 64 KB
+  and disconnect them, against rule 10. For now the remark is refused (see Talk), so nobody misses
+  one unawares, but one very slow reader can keep a site quiet. It could instead skip that reader.
 
 ## Rules that must always hold
 1. A joint is captured once, by the move that first fixes it to the ground.
@@ -21,6 +24,10 @@ None.
     place, and none was better by its kind's measure.
 12. A game is never left waiting for a computer builder, whoever comes or goes.
 13. No site, game or computer builder outlasts the last person there.
+14. My remark is heard only by the people then at my site, as one line of plain text under my own
+    name.
+15. Talking is never a move or a command, whatever the words, and changes nothing about a site or
+    its game.
 
 ## Other rules that a player would notice
 - The scaffold rises as it stiffens: a pole may reach one level above the highest fixed joint.
@@ -59,8 +66,20 @@ None.
 - While more than 32 KB of news is waiting for a builder, whoever tries to join their site, or to
   hire there, is told to try again in a moment.
 - A connection is closed after an hour in which it sends nothing (a blank line will do), after a
-  line of more than 256 bytes, when it has been backed up for a minute, or when more than 64 KB of
+  line of more than 4,096 bytes, when it has been backed up for a minute, or when more than 64 KB of
   news is waiting for it.
+
+### Talk
+- Anyone at a site may `say` a remark at any time. The people there, the speaker included, hear one
+  line, "ann says: Good luck!", with no picture. Computer builders neither talk nor listen.
+- The remark is all that follows the word `say`, and keeps its case. Each run of spaces or tabs in it
+  becomes one space, and none is left at either end.
+- It's then refused for the first of these: it's empty, it has anything but ASCII from space to `~`
+  (even a stray carriage return or form feed), it has over 200 characters, or the speaker is at no
+  site. Only the speaker hears a refusal.
+- Last, it's refused if it would leave more than 32 KB of news waiting for anyone at the site. The
+  speaker is told to try again in a moment.
+- Remarks aren't kept, so whoever joins later doesn't hear them.
 
 ### Computer builders
 - Any person at a site may `hire apprentice` or `hire master`. That's refused whenever a newcomer's
