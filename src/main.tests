@@ -62,10 +62,21 @@ test "a name is free again however its connection ends" with scenarios {
     sign_in(["ann", "bob", "cy", "di"])
     expect send("ann", "quit") == "Goodbye.\n"
     close("bob")
-    expect send("cy", "x".repeat(257)) == "That line is too long. Goodbye.\n"
+    expect send("cy", "x".repeat(4097)) == "That line is too long. Goodbye.\n"
     wait(1h)
     expect receive("di") == "You've been silent for an hour. Goodbye.\n"
     for name in ["ann", "bob", "cy", "di"] { expect send("new-{name}", name).contains("Hello") }
+  })
+}
+
+test "a line may have 4,096 bytes, before or after a name is given" with scenarios {
+  with_server(() => {
+    ending = each("", "\r")
+    expect send("ann", "ann".pad_start(4096) + ending).contains("Hello, ann.")
+    expect send("ann", "help".pad_start(4096) + ending).contains("join SITE")
+    expect send("ann", "help".pad_start(4097) + ending) == "That line is too long. Goodbye.\n"
+    expect send("bob", "bob".pad_start(4097) + ending)
+      == "{welcome}That line is too long. Goodbye.\n"
   })
 }
 

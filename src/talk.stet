@@ -7,7 +7,7 @@ import server/listener
 import ./command { Name }
 import ./hall { SharedHall }
 
-const max_line_size = 256
+const max_line_size = 4096
 
 pub const options: listener.Options = listener.Options {
   idle_timeout: 1h,  // A player may be waiting for friends, or for three others to think.

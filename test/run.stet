@@ -128,8 +128,8 @@ fn main() {
   _ = tasks.map_index(master_count, site => play_a_master(port, site_count + site))
 
   var wordy = Client(port, "wordy")
-  wordy.send("help".pad_start(256))
-  wordy.send("help".pad_start(257))
+  wordy.send("help".pad_start(4096))
+  wordy.send("help".pad_start(4097))
   wordy.wait_for("That line is too long.")
 
   if exec.stop(server, :term, 10s) is not :exited(0) { panic("the server didn't stop cleanly") }
