@@ -1,4 +1,4 @@
-// What a player can type. Case doesn't matter, and nor does the space around words.
+// What a player can type. Case matters only in a remark, and the space around words never does.
 import ./computer { Kind }
 import ./grid { Joint, Pole }
 
@@ -17,6 +17,14 @@ expect parse_name(" Ann2 ") == "ann2"
 expect parse_name("a".repeat(16)) is not none
 expect parse_name(each("", "ann lee", "ann\u{1b}", "zoë", "a".repeat(17))) is none
 
+const max_remark_size = 200
+const blanks = ascii_set(" \t")
+
+// Other players see a remark too, so it can't begin a line of its own or act on their terminals.
+pub type Remark = Text where 1 <= it.size <= max_remark_size and is_plain(it)
+
+fn is_plain(text: Str) -> Bool { text.bytes.all(byte => byte is ' '..='~') }
+
 pub type Command =
   | sites
   | join(site: Name)
@@ -27,6 +35,7 @@ pub type Command =
   | lash(Pole)
   | board
   | dismiss
+  | say(Remark)
   | rules
   | help
   | quit
@@ -45,6 +54,7 @@ pub const help = """
   a0 b1       lash a pole between two joints (or: lash a0 b1)
   board       draw the scaffold again
   dismiss     send away a builder who has spent {patience.seconds() / 60} minutes on a turn
+  say REMARK  talk to the people at your site, as in: say good luck
   leave       leave your site, and give up any game
   rules       explain the game and its picture
   help        show this list
@@ -71,6 +81,7 @@ pub fn parse(line: Str) -> Command fails Refused {
     ["start"] => :start
     ["board"] => :board
     ["dismiss"] => :dismiss
+    ["say", ..] => :say(parse_remark(line.trim_start()["say".size..]))
     ["rules"] => :rules
     ["help"] => :help
     ["quit"] => :quit
@@ -79,6 +90,17 @@ pub fn parse(line: Str) -> Command fails Refused {
     [a, b] if a.size == 2 and a[1].is_digit() => :lash(parse_pole(a, b))
     else => fail refused("That isn't a command. Type help for the list.")
   }
+}
+
+// Only spaces and tabs part a remark's words. Any other white space is refused.
+fn parse_remark(typed: Str) -> Remark fails Refused {
+  text = typed.split_in(blanks).filter(word => not word.is_empty()).join(" ")
+  if text.is_empty() { fail refused("Say what, as in: say good luck") }
+  if not is_plain(text) {
+    fail refused("Use only plain letters, digits and punctuation.")
+  }
+
+  Remark.of(text) else fail refused("Keep it to {max_remark_size} characters.")
 }
 
 fn parse_pole(a: Str, b: Str) -> Pole fails Refused {
@@ -97,3 +119,8 @@ expect parse(" Hire  MASTER") == :hire(:master)
 expect parse(each("a0 b1", "B1 A0", "lash a0 b1")) == :lash(Pole { low: 0, high: 6 })
 expect parse(each("a0 a7", "f1 e1", "lash x y")) fails Refused { why: "Joints run from a0 to e6." }
 expect parse(each("a0 a0", "a0 a2", "a0", "lash a0", "a0 a1 a2")) fails Refused { .. }
+expect parse("\t Say\tA0 \t a1~ ") == :say("A0 a1~")
+
+expect parse(
+  each("say \r", "say a\rb", "say a\u{c}", "say\u{c}a", "say \u{7f}", "say \u{0}")
+) fails Refused { why: "Use only plain letters, digits and punctuation." }

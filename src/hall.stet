@@ -4,7 +4,7 @@ part hall_rules
 
 import shared_state { SharedState, Table, Tx, Visitor }
 import tasks
-import ./command { Command, Name, Refused, refused }
+import ./command { Command, Name, Refused, Remark, refused }
 import ./computer { Choice, Kind, Turn }
 import ./grid { Pole }
 import ./news
@@ -96,7 +96,7 @@ pub fn Hall.obey(edit self, edit tx: Tx, name: Name, order: Command, now: Monoto
       and (fails or @is_after_move(old self, name, pole, now))
     :dismiss => succeeds == (old self).allows_dismissal(name, now)
       and (fails or @is_after_dismissal(old self, name, now))
-    :sites | :board | :rules | :help | :quit | :blank =>
+    :say(_) | :sites | :board | :rules | :help | :quit | :blank =>
       @keeps_sites(old self, but: none) and @keeps_players(old self, but: none)
   }
 
@@ -114,6 +114,7 @@ pub fn Hall.obey(edit self, edit tx: Tx, name: Name, order: Command, now: Monoto
     :lash(pole) => @lash(edit tx, name, pole, now)
     :board => @tell(edit tx, name, @sites.at(@site_of(name)).position())
     :dismiss => @dismiss(edit tx, name, now)
+    :say(remark) => @say(edit tx, name, remark)
     :rules => @tell(edit tx, name, news.rules)
     :help => @tell(edit tx, name, command.help)
     :quit => {
@@ -238,6 +239,10 @@ fn Hall.dismiss(edit self, edit tx: Tx, asker: Name, now: MonotonicTime) fails R
   staller = @sites.at(site_name).staller(asker, now)
   @tell_site(edit tx, site_name, "{asker} dismissed {staller} for taking too long.")
   @remove_from_site(edit tx, staller, site_name, now)
+}
+
+fn Hall.say(edit self, edit tx: Tx, name: Name, remark: Remark) fails Refused {
+  @tell_site(edit tx, @site_of(name), "{name} says: {remark}")
 }
 
 fn Hall.remove_from_site(edit self, edit tx: Tx, name: Text, site_name: Name, now: MonotonicTime) {
