@@ -13,10 +13,11 @@ import ./site { Site }
 // A player who falls further behind than this is disconnected.
 const max_outbox_size = 64 << 10
 
-// Nobody joins a site or is hired while a builder there is further behind than this. Without a
-// newcomer, the others can make only a few pictures' worth of news before it's that builder's turn
-// or they're alone, so nobody can fill another's outbox.
-const max_backlog_for_joining = 32 << 10
+// Nobody joins a site or is hired while a builder there is further behind than this, and no remark
+// may put one further behind. Without newcomers or talk, the others can make only a few pictures'
+// worth of news before it's that builder's turn or they're alone, so nobody can fill another's
+// outbox.
+const max_backlog = 32 << 10
 
 const max_listed_sites = 20
 const output_added = tasks.Notify.new()
@@ -165,13 +166,16 @@ fn Hall.hire(edit self, edit tx: Tx, name: Name, kind: Kind) fails Refused {
 
 // A site that has no room gives its own reason.
 fn Hall.check_backlog(self, site: Site) fails Refused {
-  if site.has_room() and @has_straggler(site) {
-    fail refused("A builder at that site is catching up on its news. Try again in a moment.")
-  }
+  if site.has_room() and @has_straggler(site, adding: 0) { fail catching_up() }
 }
 
-fn Hall.has_straggler(self, site: Site) -> Bool {
-  site.people().any(name => @players.at(name).outbox.text.size > max_backlog_for_joining)
+// Whether a person at this site would be too far behind, with that many more bytes of news.
+fn Hall.has_straggler(self, site: Site, adding: Size) -> Bool {
+  site.people().any(name => @players.at(name).outbox.text.size + adding > max_backlog)
+}
+
+fn catching_up() -> Refused {
+  refused("A builder at that site is catching up on its news. Try again in a moment.")
 }
 
 fn Hall.fire(edit self, edit tx: Tx, name: Name, who: Text, now: MonotonicTime) fails Refused {
@@ -242,7 +246,10 @@ fn Hall.dismiss(edit self, edit tx: Tx, asker: Name, now: MonotonicTime) fails R
 }
 
 fn Hall.say(edit self, edit tx: Tx, name: Name, remark: Remark) fails Refused {
-  @tell_site(edit tx, @site_of(name), "{name} says: {remark}")
+  site_name = @site_of(name)
+  message = "{name} says: {remark}"
+  if @has_straggler(@sites.at(site_name), adding: message.size + "\n".size) { fail catching_up() }
+  @tell_site(edit tx, site_name, message)
 }
 
 fn Hall.remove_from_site(edit self, edit tx: Tx, name: Text, site_name: Name, now: MonotonicTime) {

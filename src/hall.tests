@@ -34,6 +34,27 @@ test "nobody joins a site or is hired while a builder there is more than 32 KB b
   expect state.sites.at("pagoda").builders == ["ann", "bob", "cy"]
 }
 
+test "a remark is refused if it would leave someone more than 32 KB behind" {
+  var state = Hall {}, tx = Tx.for_test()
+  now = Clock.monotonic()
+  for name in [Name("ann"), Name("bob"), Name("cy")] { expect state.arrive(edit tx, name) }
+  for name in [Name("ann"), Name("bob")] { state.obey(edit tx, name, :join("pagoda"), now) }
+  for name in [Name("ann"), Name("bob")] { _ = state.take_outbox(name) }
+  state.tell(edit tx, "ann", "x".repeat(32_767 - "bob says: hi\n".size))
+  expect state.obey(edit tx, "bob", :say("hi!"), now) fails Refused {
+    why: "A builder at that site is catching up on its news. Try again in a moment.",
+  }
+
+  // One that just fits doesn't keep a newcomer out.
+  state.obey(edit tx, "bob", :say("hi"), now)
+  expect state.take_outbox("bob").text == "bob says: hi\n"
+  state.obey(edit tx, "cy", :join("pagoda"), now)
+
+  expect state.take_outbox("ann").text.count("says") == 1
+  state.obey(edit tx, "bob", :say("hi!"), now)
+  expect state.take_outbox("ann").text == "bob says: hi!\n"
+}
+
 test "a long list of sites is cut short" {
   var state = Hall {}, tx = Tx.for_test()
   for number in 10..33 {
@@ -58,6 +79,7 @@ type Step =
   | lash(u8)
   | board
   | dismiss
+  | say(u8)
   | reconnect
   | dawdle
   | let_computers_move
@@ -83,6 +105,7 @@ fn Hall.take_step(edit self, name: Name, step: Step, edit now: MonotonicTime) {
     :lash(choice) => @try_to(name, :lash(low_poles[choice % low_poles.size]), now)
     :board => @try_to(name, :board, now)
     :dismiss => @try_to(name, :dismiss, now)
+    :say(size) => @try_to(name, :say(Remark("x".repeat(size % 200 + 1))), now)
     :reconnect => {
       @depart(edit tx, name, now)
       expect @arrive(edit tx, name)

@@ -1055,3 +1055,22 @@ test "remarks that are made at once are heard whole, and in the same order by al
     }
   })
 }
+
+test "a builder who keeps talking can't get another disconnected" with scenarios {
+  with_server(() => {
+    _ = start_game("pagoda", ["ann", "bob"])
+
+    // This makes news faster than bob's connection carries it.
+    var replies = ""
+    for _ in 0..10 {
+      replies.add(send("ann", "say {"x".repeat(200)}\n".repeat(100)))
+    }
+
+    _ = send("ann", "a0 a1")
+    heard = receive("bob")
+    expect heard.ends_with("\nIt's bob's turn.\n")
+    expect heard.count("ann says: ") == replies.count("ann says: ")
+    expect replies.count("ann says: ") + replies.count("Try again in a moment.\n") == 1000
+    expect send("bob", "say enough\nb0 a1").starts_with("bob says: enough\nbob lashed b0 a1 ")
+  })
+}
