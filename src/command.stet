@@ -67,6 +67,11 @@ pub data Refused { why: Text }
 pub fn refused(why: Str) -> Refused { Refused { why } }
 
 pub fn parse(line: Str) -> Command fails Refused {
+  // A line that begins with the word `say` is never another command, and no other line is a remark.
+  claim if succeeds {
+    (result is :say(_)) == (line.lower_ascii().words().list().first() == "say")
+  }
+
   lower = line.lower_ascii()
   match lower.words().list() {
     [] => :blank

@@ -97,7 +97,9 @@ pub fn Hall.obey(edit self, edit tx: Tx, name: Name, order: Command, now: Monoto
       and (fails or @is_after_move(old self, name, pole, now))
     :dismiss => succeeds == (old self).allows_dismissal(name, now)
       and (fails or @is_after_dismissal(old self, name, now))
-    :say(_) | :sites | :board | :rules | :help | :quit | :blank =>
+    :say(remark) => succeeds == (old self).allows_remark(name, remark)
+      and (fails or @is_after_remark(old self, name, remark))
+    :sites | :board | :rules | :help | :quit | :blank =>
       @keeps_sites(old self, but: none) and @keeps_players(old self, but: none)
   }
 
@@ -246,6 +248,17 @@ fn Hall.dismiss(edit self, edit tx: Tx, asker: Name, now: MonotonicTime) fails R
 }
 
 fn Hall.say(edit self, edit tx: Tx, name: Name, remark: Remark) fails Refused {
+  claim succeeds == (old self).allows_remark(name, remark)
+  claim if fails { @keeps_all(old self) } else { @is_after_remark(old self, name, remark) }
+
+  // Talk never ends anyone's connection, or puts them so far behind that a newcomer is kept out.
+  claim every other: Name {
+    if (old @players).get(other) is some(was) and @players.get(other) is some(player) {
+      player.outbox.is_last == was.outbox.is_last
+        and (player.outbox.text.size > 32 << 10) == (was.outbox.text.size > 32 << 10)
+    }
+  }
+
   site_name = @site_of(name)
   message = "{name} says: {remark}"
   if @has_straggler(@sites.at(site_name), adding: message.size + "\n".size) { fail catching_up() }

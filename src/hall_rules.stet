@@ -197,6 +197,31 @@ spec fn Hall.is_after_dismissal(self, before: Hall, asker: Name, now: MonotonicT
     }
 }
 
+spec fn line_of(speaker: Name, remark: Remark) -> Text { "{speaker} says: {remark}" }
+
+// Whatever a builder says, the others see one line of plain text that begins with that name.
+pub proof fn remark_is_one_plain_line(speaker: Name, remark: Remark) {
+  claim line_of(speaker, remark).bytes == speaker.bytes + " says: ".bytes + remark.bytes
+  claim every byte in line_of(speaker, remark).bytes { 32 <= byte <= 126 }
+}
+
+// Whether the speaker is at a site where everyone has room for the line and its newline.
+spec fn Hall.allows_remark(self, speaker: Name, remark: Remark) -> Bool {
+  @site_with(speaker) is some(site) and every name: Name {
+    if site.builders.has(name) and @players.get(name) is some(player) {
+      player.outbox.text.size + line_of(speaker, remark).size + 1 <= 32 << 10
+    }
+  }
+}
+
+// Whether just the people at the speaker's site have been told, and nothing else has changed.
+spec fn Hall.is_after_remark(self, before: Hall, speaker: Name, remark: Remark) -> Bool {
+  @keeps_players(before, but: none)
+    and @keeps_sites(before, but: none)
+    and before.site_with(speaker) is some(site)
+    and @has_told_just(before, site.people(), line_of(speaker, remark))
+}
+
 // Whether `message` has been added to this player's outbox, unless their connection is ending.
 spec fn Hall.has_told(self, before: Hall, name: Name, message: Str) -> Bool {
   before.players.get(name) is some(was)
@@ -205,6 +230,7 @@ spec fn Hall.has_told(self, before: Hall, name: Name, message: Str) -> Bool {
       == (was.outbox.is_last or was.outbox.text.size + message.size > max_outbox_size)
     and (player.outbox.is_last
       or player.outbox.text.bytes == was.outbox.text.bytes + message.bytes + "\n".bytes)
+    and if was.outbox.is_last { player.outbox.text == was.outbox.text }
 }
 
 // Whether each of these players has been told once, and nobody else has been told anything.
