@@ -1,6 +1,6 @@
 // Tries the built server on real sockets: many whole games at once, with and without masters, a
-// player who never reads, and the longest line. It's run with the program's path in PROGRAM and a
-// free port in PORT.
+// player who never reads, a flood of talk, and the longest line. It's run with the program's path
+// in PROGRAM and a free port in PORT.
 import exec
 import net
 import random
@@ -113,6 +113,25 @@ fn play_a_master(port: net.Port, site: Int) {
   }
 }
 
+// One builder sends 10 MB of the longest remarks, which is more than the sockets hold. The other
+// reads none until that's over, and then hears all that were accepted, and plays on.
+fn outlast_a_flood(port: net.Port, site: Int) {
+  var clients = gather(port, site, ["talker", "hearer"]), accepted = 0
+  remark = "x".repeat(200)
+  clients[0].send("start")
+  clients[0].wait_for("It's talker's turn.\n")
+  for _ in 0..500 {
+    clients[0].send("say {remark}\n".repeat(100) + "say".pad_end(4096))
+    accepted += clients[0].read_until("Say what").count("talker says: {remark}\n")
+  }
+
+  clients[0].send("a0 a1")
+  for _ in 0..accepted { clients[1].wait_for("talker says: {remark}\n") }
+  if clients[1].read_until("\n") != "talker lashed a0 a1." { panic("the move wasn't next") }
+  clients[1].send("say".pad_end(4096 - remark.size) + remark + "\nb0 a1")
+  clients[0].wait_for("hearer says: {remark}\nhearer lashed b0 a1")
+}
+
 fn main() {
   program = Env.get("PROGRAM") else panic("PROGRAM isn't set")
   port = settings.port("PORT") else panic("PORT isn't set")
@@ -126,6 +145,7 @@ fn main() {
   deaf.send("rules\n".repeat(10_000))
   _ = tasks.map_index(site_count, site => play_a_game(port, site))
   _ = tasks.map_index(master_count, site => play_a_master(port, site_count + site))
+  outlast_a_flood(port, site_count + master_count)
 
   var wordy = Client(port, "wordy")
   wordy.send("help".pad_start(4096))
