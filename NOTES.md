@@ -5,6 +5,10 @@
   has everyone hear every remark, but then a flood of them would overflow a slower reader's 64 KB
   and disconnect them, against rule 10. For now the remark is refused (see Talk), so nobody misses
   one unawares, but one very slow reader can keep a site quiet. It could instead skip that reader.
+- Should there be a limit on how fast anyone may talk? The ticket gives none, so there's none. But a
+  flood of news backs up a client that reads under about 3 KB a second. The server can't tell it from
+  one that has stopped reading, and may close it after a minute, which falls short of rule 10.
+  Joining and leaving could already do that between games, and talk can now do it during one.
 
 ## Rules that must always hold
 1. A joint is captured once, by the move that first fixes it to the ground.

@@ -13,6 +13,10 @@ are no passwords, and nothing is saved.
 
 Sites are public. Anyone may join one that has room, with no limit on how often, and none is unlisted.
 
+To talk to the people at your site, type `say` and up to 200 plain ASCII characters, as in
+`say Good luck!`. Remarks aren't kept. If someone there is far behind on their news, you're asked to
+try again in a moment.
+
 To play alone, or to fill a place, type `hire apprentice` or `hire master` at a site. An apprentice
 takes the most points that it can, and a master also weighs what it leaves the next builder. Each
 moves one to two seconds into its turn. `fire master-1` sends one away between games, and they all go
@@ -96,13 +100,24 @@ when 2n - 3 useful poles join them (src/counting.stet).
   pole that's chosen for that move can't be refused, and one chosen for any other changes nothing.
   Finding those sites, and making the moves in time, are only tested.
 
+**Talk.**
+- A remark is accepted just when its speaker is at a site, and it would leave nobody there with more
+  than 32 KB of news waiting. It goes once into the outbox of each person then at that site, unless
+  their connection is ending, and into nobody else's.
+- What they get is one line of printable ASCII: the speaker's name, " says: " and the remark.
+- A line whose first word is `say` is never read as a move or another command. Tidying the remark,
+  and refusing one that's empty, too long or not plain, are only tested.
+- A remark changes no site, game or turn's clock, and moves no player. It never overflows an outbox,
+  or takes one past the 32 KB at which newcomers are refused.
+
 ### Where the proofs stop
 - They're about calls that return. That the pebble search ends, and that nothing panics, are only
   tested. A panic would drop that command and disconnect its sender. A computer builder's move would
   be logged and tried again.
-- They begin at the hall's methods, with a name, a command and a time. They take on trust that
-  Stet's `shared_state` keeps the hall unchanged from one of those calls to the next.
-- They end at the outbox, and say nothing of the words in it.
+- Apart from telling `say` from other commands, they begin at the hall's methods, with a name, a
+  command and a time. They take on trust that Stet's `shared_state` keeps the hall unchanged from
+  one of those calls to the next.
+- They end at the outbox, and say nothing of the words in it, except for a remark's.
 
 No rule of the game is left to a check at run time.
 
