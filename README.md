@@ -60,18 +60,18 @@ when 2n - 3 useful poles join them (src/counting.stet).
 **A game.**
 - The joints that have an owner are just those that are fixed above the ground. A move gives its
   builder exactly the ones that it fixed, and a captured joint never changes hands.
-- A score is the sum of the levels of that builder's joints. The leaders are those present who have
-  the best score.
+- A score is the sum of the levels of that builder's joints. The winners are those with the best
+  score among the builders who haven't left.
 - A game is over just when a joint on level 6 is fixed, or fewer than two builders are present.
 - After a move, or when the builder who has the turn leaves, the turn goes to the next builder who is
   present. Leaving keeps the scaffold, the owners and the other builders as they were.
 
-**The sites and the hall.**
+**Sites.** A player's *outbox* holds the news that the server has yet to send them.
 - A move is accepted just when its sender's game is under way, it's their turn and the pole fits by
   the rules above. It's played in their own seat.
 - The news of a move is made from just the joints whose owner changed, and the points by which the
   mover's score rose. It goes once into the outbox of each person at that site, unless they have
-  quit or fallen too far behind, and into nobody else's.
+  quit or it overflows their outbox, and into nobody else's.
 - A command that's refused changes no site and no player, and no command changes any site but the one
   that its sender is at or is joining.
 - A dismissal is granted just when another builder at the site has had the turn for five minutes, and
@@ -82,12 +82,13 @@ when 2n - 3 useful poles join them (src/counting.stet).
   has left it or disconnected.
 - A site's last opener is whoever last lashed a game's first pole there. Nothing else changes that
   while the site stays open: not a start, a refused move, or anyone's coming or going.
-- A game starts with the turn of the builder who is due, the one nearest the front who isn't the last
-  opener. Whoever is due stays so until they lash a first pole or leave, whatever the others do.
+- Builders stand in a line, which newcomers join at the back. The one nearest the front who isn't the
+  last opener is *due*, and a game starts with their turn. They stay due until they lash a first pole
+  or leave, whatever the others do.
 - Nobody opens two games in a row at a site that has stayed open, unless the builder who was to begin
   the second left or was dismissed before its first pole.
 - A player who isn't at a site can join one just when it has room, has no game under way, and has no
-  builder with more than 32 KB of news waiting.
+  builder with more than 32 KB in their outbox.
 
 **Computer builders.**
 - Hiring is accepted from someone at a site just when a newcomer could join it, and puts a builder of
@@ -96,28 +97,31 @@ when 2n - 3 useful poles join them (src/counting.stet).
 - A computer builder lashes only on its own turn, once that has lasted a second. Its pole is one that
   a person could have lashed, and is played and announced as theirs would be. No pole that they could
   have lashed is better by its kind's measure.
-- Once a game has waited 1.1 seconds for a computer builder, its site says that the move is due. A
-  pole that's chosen for that move can't be refused, and one chosen for any other changes nothing.
-  Finding those sites, and making the moves in time, are only tested.
+- Once its turn has lasted 1.1 seconds, the pole that it chooses can't be refused. If the position or
+  the turn has changed while it was choosing, that pole changes nothing. That it does move, and in
+  time, is only tested.
 
 **Talk.**
-- A remark is accepted just when its speaker is at a site, and it would leave nobody there with more
-  than 32 KB of news waiting. It goes once into the outbox of each person then at that site, unless
-  their connection is ending, and into nobody else's.
-- What they get is one line of printable ASCII: the speaker's name, " says: " and the remark.
 - A line whose first word is `say` is never read as a move or another command. Tidying the remark,
-  and refusing one that's empty, too long or not plain, are only tested.
-- A remark changes no site, game or turn's clock, and moves no player. It never overflows an outbox,
-  or takes one past the 32 KB at which newcomers are refused.
+  and refusing just those that are empty, too long or not plain, are only tested.
+- A remark that passes those checks is accepted just when its speaker is at a site, and it would
+  leave no outbox there with more than 32 KB. So it never overflows one.
+- It goes once into the outbox of each person then at that site, unless their connection is ending,
+  and into nobody else's.
+- It's one line of printable ASCII: the speaker's name, " says: " and the remark.
+- It changes no site, game or turn's clock, and takes nobody away from their site.
 
 ### Where the proofs stop
 - They're about calls that return. That the pebble search ends, and that nothing panics, are only
   tested. A panic would drop that command and disconnect its sender. A computer builder's move would
   be logged and tried again.
-- Apart from telling `say` from other commands, they begin at the hall's methods, with a name, a
-  command and a time. They take on trust that Stet's `shared_state` keeps the hall unchanged from
-  one of those calls to the next.
+- Apart from telling `say` from other commands, they begin once a line has been read, with a name, a
+  command and a time. They take on trust that Stet's `shared_state` keeps the players and sites
+  unchanged from one command to the next.
 - They end at the outbox, and say nothing of the words in it, except for a remark's.
+- They don't say that news arrives in time, or that a player stays connected. A flood of remarks can
+  still cost a very slow reader the game: they may be disconnected, or dismissed before they see that
+  it's their turn. REVIEWS.md has the cases.
 
 No rule of the game is left to a check at run time.
 
@@ -130,8 +134,10 @@ No rule of the game is left to a check at run time.
 - The picture, whose every joint and pole is compared with the referee's in random games.
 - Which joints are next to each other.
 - That there's always a move to play, and which reason a refusal gives.
-- That other players can't overflow a builder's outbox, and so get them disconnected.
-- The order of those behind the opener, and that a site which has closed remembers nothing.
+- That the other players' moves, comings and goings can't overflow a builder's outbox, which would
+  disconnect them.
+- How the other builders line up behind the one who is due when a game starts, and that a site which
+  has closed remembers nothing.
 - That a computer builder does move within two seconds, whoever comes or goes, and with 50 sites
   playing against masters on the built server.
 - That it picks evenly among its best poles, and the number in its name.
