@@ -1,5 +1,48 @@
 # Reviews
 
+## 2027-01-09: a second look, where the first didn't (c385157)
+I found no bug that ordinary play would meet. These floods can hurt a player, and the first review's
+three cases, below, are still open.
+
+### For the owner to decide, worst first
+As before, a slow reader is a client that paces its reads on the loopback address.
+
+1. **Joining and leaving can use up a slow reader's five minutes, with no talk at all.** So a limit
+   on the pace of talk alone wouldn't stop this way of winning. bob waits at a site, and reads 1 KB a
+   second. eve joins and leaves 4,000 times, which takes her under a second, and then joins and
+   starts. It's bob's turn, so he should get a chance to move. Five minutes later he hasn't seen the
+   game begin, and eve's `dismiss` wins it, as it did in both tries. He saw his turn after 116 seconds
+   at 3 KB a second, and after 37 at 10. NOTES.md doesn't mention this.
+2. **Joining and leaving can get a slow reader disconnected**, against rule 10, as NOTES.md warns.
+   eve keeps it up while bob reads steadily. In one run he was closed after 218 seconds at 3 KB a
+   second, and after 289 at 1.5. That didn't happen again in a second run, nor in 20 minutes of
+   joining or of talk at each of seven speeds from 2 to 12 KB a second.
+3. **A stranger with thousands of connections can slow every game by typing `sites`.** Each
+   connection opens a site, and sends `sites` ten times a second. By NOTES.md, nothing that's typed
+   puts a computer builder off, so ann's master should move within two seconds. It took 2.4 to 3.2
+   seconds beside 3,000 such connections, and 3.7 to 5.8 beside 5,000. With 3,000, it was still late
+   40 seconds after they had hung up. It was on time beside 1,000, and beside 5,000 that sent `help`
+   instead. In one heavier flood, a newcomer had no greeting after ten seconds.
+
+### What I tried on the built server, and found right
+- The hour of silence, on the real clock. Clients with no name, with half a line, on their turn or
+  only hearing news were closed at 3,600 seconds. Blank lines, or a line typed over the whole hour,
+  kept others open, and a game against computer builders went on afterwards.
+- Five real minutes of stalling, with two, three and four builders. `board`, talk, a refused move and
+  another's leaving didn't put off the dismissal, and two at once sent away only the staller.
+- About 2.4 million random commands by eight people at two sites, against my own model of the hall.
+  They joined, left, reconnected, hired, fired and began 32,000 games. Every refusal, order of play,
+  score, tie and winner agreed, and each of 870 computer moves was a best pole. The server stayed
+  under 5 MB.
+- Masters at 50 sites at the same moment, in positions picked to make them think hard: 1.21 seconds
+  at most. With three masters at each of 2,000 sites, a move took 1.35 at most, and at 14,000, 3.7.
+- A full server (14,936 connections), which turns a newcomer away and keeps its games on time. A
+  shutdown with 14,000 sites playing, and one in the middle of a line.
+- Names such as `GET`, `quit` and `master-1`, telnet's opening bytes, a byte-order mark and Unicode
+  spaces. News during a half-typed line, commands after `quit`, and a piped script of 5,000 commands.
+- Reconnecting under the same name. It was always free after "Goodbye." A client that hung up and came
+  back without waiting was told that it was taken in 11 of 6,000 tries, which I don't count as a bug.
+
 ## 2027-01-09: after "Talk at a site" (ac349ac)
 I found no new bug. The gaps that NOTES.md names can hurt a player, so they're listed below.
 
