@@ -1074,3 +1074,40 @@ test "a builder who keeps talking can't get another disconnected" with scenarios
     expect send("bob", "say enough\nb0 a1").starts_with("bob says: enough\nbob lashed b0 a1 ")
   })
 }
+
+const too_fast = "You're talking too fast. Try again in a moment.\n"
+const long_words: Text = "x".repeat(200)
+
+// What a builder who reads 1,000 bytes a second gets through in five seconds.
+const five_seconds_of_news = 5000
+
+test "a flood of talk doesn't keep a slow reader from his turn" with scenarios {
+  with_server(() => {
+    _ = start_game("pagoda", ["ann", "bob"])
+    replies = send("ann", "say {long_words}\n".repeat(2500) + "a0 a1")
+    heard = receive("bob")
+    expect heard.size <= five_seconds_of_news and heard.ends_with("\nIt's bob's turn.\n")
+
+    remarks = "ann says: {long_words}\n".repeat(5)
+    expect heard.starts_with("{remarks}ann lashed a0 a1.\n")
+    expect replies == remarks + too_fast.repeat(2495) + heard[remarks.size..]
+    captured = send("bob", "b0 a1")
+    expect captured.starts_with("bob lashed b0 a1 and captured a1 ") and receive("ann") == captured
+  })
+}
+
+test "a stranger who keeps talking to a slow reader can't keep the site quiet" with scenarios {
+  with_server(() => {
+    names: List<Str> = ["ann", "dee", "eve"]
+    sign_in(names)
+    for name in names { _ = send(name, "join pagoda") }
+
+    // dee reads nothing at all, which is worse than reading slowly.
+    for _ in 0..20 {
+      for _ in 0..10 { _ = send("eve", "say {long_words}\n".repeat(50)) }
+      _ = receive("ann")
+      expect send("ann", "say hello") == "ann says: hello\n"
+      wait(1800ms)
+    }
+  })
+}
