@@ -175,6 +175,58 @@ test "nothing that the others do can overflow a builder's outbox" (
   }
 }
 
+// ann's connection, from which she reads 1,000 bytes a second. The network holds `unread` bytes for
+// her. If it has deep buffers it takes all her news at once, and otherwise only when it's empty.
+type SlowLink { has_deep_buffers: Bool, now: MonotonicTime, unread: Int = 0 }
+
+// Lets ann read until `now`, and checks that she's connected and no more than a minute behind.
+// Everyone else keeps up.
+fn SlowLink.carry(edit self, edit state: Hall, now: MonotonicTime) {
+  @unread = max(@unread - (now - @now).ms(), 0)
+  @now = now
+  for name in state.players.keys().filter(name => name != "ann") { _ = state.take_outbox(name) }
+
+  outbox = state.players.at("ann").outbox
+  expect not outbox.is_last and @unread + outbox.text.size <= 60 * 1000
+  if @has_deep_buffers or @unread == 0 { @unread += state.take_outbox("ann").text.size }
+}
+
+fn Hall.waiting_for_ann(self) -> Int { @players.at("ann").outbox.text.size }
+
+// For three minutes, the others repeat a routine as fast as it makes news.
+test "the others can't leave a slow reader a minute behind, or keep her from being heard" (
+  routine: Routine,
+  has_started: Bool,
+  has_deep_buffers: Bool,
+) {
+  var state = Hall {}, tx = Tx.for_test(), now = Clock.monotonic()
+  var link = SlowLink { has_deep_buffers, now }
+  names = Who.all.map(who => Name(who.name))
+  for name in names { expect state.arrive(edit tx, name) }
+  for name in names[..3] { state.try_to(name, :join("pagoda"), now) }
+  if has_started { state.try_to("ann", :start, now) }
+
+  steps = routine.filter(((who, step)) => who != :ann and step is not :join(_) | :hire(_))
+  end = now + 3m
+  while now < end {
+    var has_news = false
+    for (who, step) in steps {
+      waiting = state.waiting_for_ann()
+      state.take_step(Name(who.name), step, edit now)
+      if state.waiting_for_ann() > waiting { has_news = true }
+      link.carry(edit state, now)
+    }
+
+    if has_news { continue }
+    if state.players.at("ann").site is not none {
+      expect state.obey(edit tx, "ann", :say("hello"), now) succeeds
+    }
+
+    now += 5s
+    link.carry(edit state, now)
+  }
+}
+
 type Visit =
   | join
   | leave
