@@ -1,14 +1,7 @@
 # Notes
 
 ## Open questions about the spec
-- What should happen to a remark when someone at the site is far behind on their news? The ticket
-  has everyone hear every remark, but then a flood of them would overflow a slower reader's 64 KB
-  and disconnect them, against rule 10. For now the remark is refused (see Talk), so nobody misses
-  one unawares, but one very slow reader can keep a site quiet. It could instead skip that reader.
-- Should there be a limit on how fast anyone may talk? The ticket gives none, so there's none. But a
-  flood of news backs up a client that reads under about 3 KB a second. The server can't tell it from
-  one that has stopped reading, and may close it after a minute, which falls short of rule 10.
-  Joining and leaving could already do that between games, and talk can now do it during one.
+None.
 
 ## Rules that must always hold
 1. A joint is captured once, by the move that first fixes it to the ground.
@@ -32,6 +25,8 @@
     name.
 15. Talking is never a move or a command, whatever the words, and changes nothing about a site or
     its game.
+16. Only my own accepted remarks count against my talk, and its limit never stops me from moving,
+    starting, dismissing or leaving.
 
 ## Other rules that a player would notice
 - The scaffold rises as it stiffens: a pole may reach one level above the highest fixed joint.
@@ -81,8 +76,11 @@
 - It's then refused for the first of these: it's empty, it has anything but ASCII from space to `~`
   (even a stray carriage return or form feed), it has over 200 characters, or the speaker is at no
   site. Only the speaker hears a refusal.
-- Last, it's refused if it would leave more than 32 KB of news waiting for anyone at the site. The
-  speaker is told to try again in a moment.
+- Next, it's refused if it would leave more than 32 KB of news waiting for anyone at the site. It
+  never skips them, and the speaker is told to try again in a moment.
+- Last, it's refused as "too fast" if five of the speaker's were accepted in the last ten seconds.
+  One that's exactly ten seconds old no longer counts, and a refused one never does. The count lasts
+  as long as their connection, whichever sites they leave or join.
 - Remarks aren't kept, so whoever joins later doesn't hear them.
 
 ### Computer builders

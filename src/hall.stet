@@ -2,6 +2,7 @@
 // be sent. A change runs on a draft, so if it fails or panics, the state stays as it was.
 part hall_rules
 
+import rate_limit { Window, WindowLimit }
 import shared_state { SharedState, Table, Tx, Visitor }
 import tasks
 import ./command { Command, Name, Refused, Remark, refused }
@@ -19,6 +20,10 @@ const max_outbox_size = 64 << 10
 // outbox.
 const max_backlog = 32 << 10
 
+// The network can hold hundreds of KB that no outbox counts, so news also has to come more slowly
+// than a slow reader takes it.
+const talk_limit = WindowLimit { n: 5, per: 10s }
+
 const max_listed_sites = 20
 const output_added = tasks.Notify.new()
 
@@ -27,7 +32,9 @@ pub shared port SharedHall = SharedState<Hall>
 // What a player has yet to be sent. If `is_last` is set, the connection ends after that.
 pub data Outbox { text: Text = "", is_last: Bool = false }
 
-type Player { site: Name? = none, outbox: Outbox = Outbox {} }
+// `remarks` counts those of theirs that were accepted, at any site.
+type Player { site: Name? = none, outbox: Outbox = Outbox {}, remarks: Window = Window() }
+  claim @remarks.is_well_formed(talk_limit)
 
 // A site lasts only while a person is at it, so there are never more sites than players.
 pub type Hall { players: Table<Name, Player> = Table(), sites: Table<Name, Site> = Table() }
@@ -97,8 +104,8 @@ pub fn Hall.obey(edit self, edit tx: Tx, name: Name, order: Command, now: Monoto
       and (fails or @is_after_move(old self, name, pole, now))
     :dismiss => succeeds == (old self).allows_dismissal(name, now)
       and (fails or @is_after_dismissal(old self, name, now))
-    :say(remark) => succeeds == (old self).allows_remark(name, remark)
-      and (fails or @is_after_remark(old self, name, remark))
+    :say(remark) => succeeds == (old self).allows_remark(name, remark, now)
+      and (fails or @is_after_remark(old self, name, remark, now))
     :sites | :board | :rules | :help | :quit | :blank =>
       @keeps_sites(old self, but: none) and @keeps_players(old self, but: none)
   }
@@ -117,7 +124,7 @@ pub fn Hall.obey(edit self, edit tx: Tx, name: Name, order: Command, now: Monoto
     :lash(pole) => @lash(edit tx, name, pole, now)
     :board => @tell(edit tx, name, @sites.at(@site_of(name)).position())
     :dismiss => @dismiss(edit tx, name, now)
-    :say(remark) => @say(edit tx, name, remark)
+    :say(remark) => @say(edit tx, name, remark, now)
     :rules => @tell(edit tx, name, news.rules)
     :help => @tell(edit tx, name, command.help)
     :quit => {
@@ -247,9 +254,9 @@ fn Hall.dismiss(edit self, edit tx: Tx, asker: Name, now: MonotonicTime) fails R
   @remove_from_site(edit tx, staller, site_name, now)
 }
 
-fn Hall.say(edit self, edit tx: Tx, name: Name, remark: Remark) fails Refused {
-  claim succeeds == (old self).allows_remark(name, remark)
-  claim if fails { @keeps_all(old self) } else { @is_after_remark(old self, name, remark) }
+fn Hall.say(edit self, edit tx: Tx, name: Name, remark: Remark, now: MonotonicTime) fails Refused {
+  claim succeeds == (old self).allows_remark(name, remark, now)
+  claim if fails { @keeps_all(old self) } else { @is_after_remark(old self, name, remark, now) }
 
   // Talk never ends anyone's connection, or puts them so far behind that a newcomer is kept out.
   claim every other: Name {
@@ -262,7 +269,12 @@ fn Hall.say(edit self, edit tx: Tx, name: Name, remark: Remark) fails Refused {
   site_name = @site_of(name)
   message = "{name} says: {remark}"
   if @has_straggler(@sites.at(site_name), adding: message.size + "\n".size) { fail catching_up() }
+  if @players.at(name).remarks.remaining(talk_limit, now) == 0 {
+    fail refused("You're talking too fast. Try again in a moment.")
+  }
+
   @tell_site(edit tx, site_name, message)
+  _ = @players.at_to_edit(name).remarks.try_take(talk_limit, now)
 }
 
 fn Hall.remove_from_site(edit self, edit tx: Tx, name: Text, site_name: Name, now: MonotonicTime) {

@@ -55,6 +55,47 @@ test "a remark is refused if it would leave someone more than 32 KB behind" {
   expect state.take_outbox("ann").text == "bob says: hi!\n"
 }
 
+const too_fast = "You're talking too fast. Try again in a moment."
+
+test "a remark is refused if five of that person's were accepted in the last ten seconds" {
+  var state = Hall {}, tx = Tx.for_test()
+  zero = Clock.monotonic()
+  for name in [Name("ann"), Name("bob")] {
+    expect state.arrive(edit tx, name)
+    state.obey(edit tx, name, :join("pagoda"), zero)
+  }
+
+  _ = state.take_outbox("bob")
+  hi = Command.say("hi")
+  for time in [0s, 1s, 2s, 3s, 4s] { state.obey(edit tx, "ann", hi, zero + time) }
+  expect state.obey(edit tx, "ann", hi, zero + 5s) fails Refused { why: too_fast }
+  state.obey(edit tx, "bob", hi, zero + 5s)
+  expect state.obey(edit tx, "ann", hi, zero + 9.9s) fails Refused { why: too_fast }
+  state.obey(edit tx, "ann", hi, zero + 10s)
+  expect state.obey(edit tx, "ann", hi, zero + 10.5s) fails Refused { why: too_fast }
+  state.obey(edit tx, "ann", hi, zero + 11s)
+  expect state.take_outbox("bob").text
+    == "ann says: hi\n".repeat(5) + "bob says: hi\n" + "ann says: hi\n".repeat(2)
+}
+
+test "a remark counts for just ten seconds, and someone's backlog is the first reason given" {
+  var state = Hall {}, tx = Tx.for_test()
+  now = Clock.monotonic()
+  expect state.arrive(edit tx, "ann")
+  state.obey(edit tx, "ann", :join("pagoda"), now)
+  for _ in 0..5 { state.obey(edit tx, "ann", :say("hi"), now) }
+  state.tell(edit tx, "ann", "x".repeat(32 << 10))
+  expect state.obey(edit tx, "ann", :say("hi"), now) fails Refused {
+    why: "A builder at that site is catching up on its news. Try again in a moment.",
+  }
+
+  _ = state.take_outbox("ann")
+  expect state.obey(edit tx, "ann", :say("hi"), now + 10s - 1us) fails Refused { why: too_fast }
+  for _ in 0..5 {
+    expect state.obey(edit tx, "ann", :say("hi"), now + 10s) succeeds
+  }
+}
+
 test "a long list of sites is cut short" {
   var state = Hall {}, tx = Tx.for_test()
   for number in 10..33 {
@@ -149,6 +190,7 @@ test "whatever players do, each is at just the site that lists them, and no game
 type Routine = List<(Who, Step)> where it.size <= 20
 
 // ann's connection carries nothing, while the others repeat a routine for as long as it makes news.
+// They pause between rounds, so that it isn't a limit on their pace that stops them.
 test "nothing that the others do can overflow a builder's outbox" (
   routine: Routine,
   has_started: Bool,
@@ -172,6 +214,7 @@ test "nothing that the others do can overflow a builder's outbox" (
     outbox = state.players.at("ann").outbox
     expect not outbox.is_last
     if outbox.text.size == waiting { break }
+    now += 1m
   }
 }
 

@@ -205,18 +205,33 @@ pub proof fn remark_is_one_plain_line(speaker: Name, remark: Remark) {
   claim every byte in line_of(speaker, remark).bytes { 32 <= byte <= 126 }
 }
 
-// Whether the speaker is at a site where everyone has room for the line and its newline.
-spec fn Hall.allows_remark(self, speaker: Name, remark: Remark) -> Bool {
-  @site_with(speaker) is some(site) and every name: Name {
+// How many more remarks this player may make now, of five in any ten seconds.
+spec fn Hall.remarks_left(self, name: Name, now: MonotonicTime) -> Int {
+  player = @players.get(name) else return 0
+  player.remarks.remaining(WindowLimit { n: 5, per: 10s }, now)
+}
+
+// Whether the speaker has a remark left, and is at a site where everyone has room for the line and
+// its newline.
+spec fn Hall.allows_remark(self, speaker: Name, remark: Remark, now: MonotonicTime) -> Bool {
+  @remarks_left(speaker, now) > 0 and @site_with(speaker) is some(site) and every name: Name {
     if site.builders.has(name) and @players.get(name) is some(player) {
       player.outbox.text.size + line_of(speaker, remark).size + 1 <= 32 << 10
     }
   }
 }
 
-// Whether just the people at the speaker's site have been told, and nothing else has changed.
-spec fn Hall.is_after_remark(self, before: Hall, speaker: Name, remark: Remark) -> Bool {
+// Whether just the people at the speaker's site have been told, the speaker has one remark fewer
+// left, and nothing else has changed.
+spec fn Hall.is_after_remark(
+  self,
+  before: Hall,
+  speaker: Name,
+  remark: Remark,
+  now: MonotonicTime,
+) -> Bool {
   @keeps_players(before, but: none)
+    and @remarks_left(speaker, now) == before.remarks_left(speaker, now) - 1
     and @keeps_sites(before, but: none)
     and before.site_with(speaker) is some(site)
     and @has_told_just(before, site.people(), line_of(speaker, remark))

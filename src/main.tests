@@ -1084,7 +1084,11 @@ const five_seconds_of_news = 5000
 test "a flood of talk doesn't keep a slow reader from his turn" with scenarios {
   with_server(() => {
     _ = start_game("pagoda", ["ann", "bob"])
-    replies = send("ann", "say {long_words}\n".repeat(2500) + "a0 a1")
+
+    // A scene's client reads nothing while it writes, so ann stops for her replies now and then.
+    var replies = ""
+    for _ in 0..5 { replies.add(send("ann", "say {long_words}\n".repeat(500))) }
+    replies.add(send("ann", "a0 a1"))
     heard = receive("bob")
     expect heard.size <= five_seconds_of_news and heard.ends_with("\nIt's bob's turn.\n")
 
@@ -1108,6 +1112,27 @@ test "a stranger who keeps talking to a slow reader can't keep the site quiet" w
       _ = receive("ann")
       expect send("ann", "say hello") == "ann says: hello\n"
       wait(1800ms)
+    }
+  })
+}
+
+test "talk is counted for as long as the connection lasts, and other refusals come first"
+    with scenarios {
+  with_server(() => {
+    ann_hires([])
+    expect send("ann", "say x{long_words}") == "Keep it to 200 characters.\n"
+    for _ in 0..5 { expect send("ann", "say hi") == "ann says: hi\n" }
+    expect send("ann", "say") == say_what
+    expect send("ann", "leave\nsay hi") == "You left pagoda.\n{nowhere}"
+    _ = send("ann", "join tower")
+    expect send("ann", "say hi") == too_fast
+
+    if each(false, true) {
+      wait(10s)
+      expect send("ann", "say hi") == "ann says: hi\n"
+    } else {
+      _ = send("ann", "quit")
+      expect send("again", "ann\njoin tower\nsay hi").ends_with("ann says: hi\n")
     }
   })
 }

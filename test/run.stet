@@ -113,8 +113,8 @@ fn play_a_master(port: net.Port, site: Int) {
   }
 }
 
-// One builder sends 10 MB of the longest remarks, which is more than the sockets hold. The other
-// reads none until that's over, and then hears all that were accepted, and plays on.
+// One builder sends 10 MB of the longest remarks. The other reads none until that's over, and then
+// hears all that were accepted, and plays on.
 fn outlast_a_flood(port: net.Port, site: Int) {
   var clients = gather(port, site, ["talker", "hearer"]), accepted = 0
   remark = "x".repeat(200)
