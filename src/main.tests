@@ -1136,3 +1136,53 @@ test "talk is counted for as long as the connection lasts, and other refusals co
     }
   })
 }
+
+const too_many_newcomers = "That site has had too many newcomers. Try again in a minute.\n"
+
+// Has eve send these lines 4,000 times, and returns all that she's sent.
+fn eve_floods(lines: Str) -> Text {
+  var replies = ""
+  for _ in 0..8 { replies.add(send("eve", lines.repeat(500))) }
+  replies
+}
+
+test "a flood of joining and leaving stops at ten newcomers, whoever tries next" with scenarios {
+  with_server(() => {
+    sign_in(["bob", "eve"])
+    _ = send("bob", "join pagoda")
+    replies = eve_floods("join pagoda\nleave\n")
+    joined = "eve joined. Builders here: bob, eve. Type start to play.\n"
+    expect receive("bob") == "{joined}eve left.\n".repeat(9)
+    expect replies
+      == "{joined}You left pagoda.\n".repeat(9) + "{too_many_newcomers}{nowhere}".repeat(3991)
+
+    sign_in(["cy"])
+    expect send("bob", "hire master") == too_many_newcomers
+    expect send("cy", "join pagoda") == too_many_newcomers
+    expect send("cy", "sites") == "pagoda: bob\n"
+    expect send("eve", "join tower").starts_with("eve joined.")
+    expect receive("bob") == ""
+
+    wait(1m)
+    expect send("cy", "join pagoda").starts_with("cy joined.")
+  })
+}
+
+test "a flood of hiring and firing doesn't keep a slow reader from his turn" with scenarios {
+  with_server(() => {
+    sign_in(["bob", "eve", "cy"])
+    for name in ["bob", "eve"] { _ = send(name, "join pagoda") }
+    _ = receive("bob")
+    _ = eve_floods("hire master\nfire master-1\n")
+    started = send("eve", "start")
+    heard = receive("bob")
+    expect heard.size <= five_seconds_of_news and heard.ends_with("\nIt's bob's turn.\n")
+    hired = "eve hired master-1. Builders here: bob, eve, master-1. Type start to play.\n"
+    expect heard == "{hired}eve fired master-1.\n".repeat(8) + started
+
+    // The game is the first reason given, and a site that closes forgets its count.
+    expect send("cy", "join pagoda") == under_way
+    for name in ["bob", "eve"] { _ = send(name, "leave") }
+    expect send("cy", "join pagoda").starts_with("cy joined.")
+  })
+}
