@@ -249,7 +249,7 @@ test "the others can't leave a slow reader a minute behind, or keep her from bei
   for name in names[..3] { state.try_to(name, :join("pagoda"), now) }
   if has_started { state.try_to("ann", :start, now) }
 
-  steps = routine.filter(((who, step)) => who != :ann and step is not :join(_) | :hire(_))
+  steps = routine.filter(((who, _)) => who != :ann)
   end = now + 3m
   while now < end {
     var has_news = false
@@ -267,6 +267,34 @@ test "the others can't leave a slow reader a minute behind, or keep her from bei
 
     now += 5s
     link.carry(edit state, now)
+  }
+}
+
+// Random routines are far from the worst. Here two of the others stay and talk. The last place goes
+// to one fresh connection after another, each of which brings five more remarks.
+test "nor can they with the longest names and remarks, on ever more connections" {
+  var state = Hall {}, tx = Tx.for_test(), now = Clock.monotonic()
+  var link = SlowLink { has_deep_buffers: each(false, true), now }
+  names = ["b", "c", "d"].map(letter => Name(letter.repeat(16)))
+  for name in [Name("ann")] + names { expect state.arrive(edit tx, name) }
+  state.obey(edit tx, "ann", :join("pagoda"), now)
+
+  // If nobody stays, each newcomer can also start a game and give it up.
+  stayers = names[1..each(1, 3)]
+  talk = [Step.join(:pagoda)] + List.filled(5, Step.say(199))
+  for _ in 0..60 {
+    for name in stayers {
+      for step in talk { state.take_step(name, step, edit now) }
+    }
+
+    for _ in 0..20 {
+      for step in talk { state.take_step(names[0], step, edit now) }
+      if stayers.is_empty() { state.take_step(names[0], :start, edit now) }
+      state.take_step(names[0], :reconnect, edit now)
+      link.carry(edit state, now)
+    }
+
+    now += 10s
   }
 }
 
