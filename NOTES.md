@@ -16,7 +16,8 @@ None.
    builder who had it left or was dismissed before the first pole.
 9. When I'm due to open, I stay due until I lash a game's first pole or leave the site, however the
    others come, go and start games. Being dismissed counts as leaving.
-10. While I keep reading, no command of another player's can get me disconnected.
+10. While I read at least 1,000 bytes a second, nothing that others type, on however many
+    connections, disconnects me or leaves me over a minute behind on my news.
 11. A computer builder plays by my rules: one pole on its own turn, which I could have lashed in its
     place, and none was better by its kind's measure.
 12. A game is never left waiting for a computer builder, whoever comes or goes.
@@ -25,8 +26,8 @@ None.
     name.
 15. Talking is never a move or a command, whatever the words, and changes nothing about a site or
     its game.
-16. Only my own accepted remarks count against my talk, and its limit never stops me from moving,
-    starting, dismissing or leaving.
+16. Only my own accepted remarks count against my talk, and neither that limit nor the one on
+    newcomers ever stops me from moving, starting, dismissing or leaving.
 
 ## Other rules that a player would notice
 - The scaffold rises as it stiffens: a pole may reach one level above the highest fixed joint.
@@ -36,8 +37,10 @@ None.
   drawn in a straight line.
 - A name, of a person or a site, is 1 to 16 ASCII letters or digits, and case is ignored. A person's
   name is free again when they disconnect.
-- Sites are public. Anyone may join one that has room, with no limit on how often, and none is
-  unlisted.
+- Sites are public. Anyone may join one that has room, and none is unlisted.
+- A `join` or a `hire` is refused if that site has accepted ten of them, counted together, in the
+  last minute, whoever sent them. The join that opened the site counts. One that's exactly a minute
+  old no longer does, and a refused one never does. Any other reason to refuse it is given first.
 - Any builder at a site may start its game. Nobody can join or watch while it's under way.
 - The builders at a site stand in the order that "Builders here" shows. Whoever joins, or joins
   again, goes to the back.
@@ -63,7 +66,8 @@ None.
 - "Freedom left" counts the whole grid: 60 at first, two for each joint above the ground.
 - `sites` shows the first 20 sites, by name, that have room and no game under way.
 - While more than 32 KB of news is waiting for a builder, whoever tries to join their site, or to
-  hire there, is told to try again in a moment.
+  hire there, is told to try again in a moment. So even a reader who is too slow for rule 10 can't
+  have more than 64 KB piled up by the others.
 - A connection is closed after an hour in which it sends nothing (a blank line will do), after a
   line of more than 4,096 bytes, when it has been backed up for a minute, or when more than 64 KB of
   news is waiting for it.

@@ -90,12 +90,12 @@ pub fn Hall.obey(edit self, edit tx: Tx, name: Name, order: Command, now: Monoto
 
   // What each command does, and when it's accepted. Looking around can't put off a dismissal.
   claim match order {
-    :join(site_name) => succeeds == (old self).allows_joining(name, site_name)
-      and (fails or @is_after_joining(old self, name, site_name))
+    :join(site_name) => succeeds == (old self).allows_joining(name, site_name, now)
+      and (fails or @is_after_joining(old self, name, site_name, now))
     :leave => succeeds == (here is not none)
       and (fails or (here is some(site_name) and @is_after_leaving(old self, name, site_name, now)))
-    :hire(kind) => succeeds == (old self).allows_hiring(name)
-      and (fails or @is_after_hiring(old self, name, kind))
+    :hire(kind) => succeeds == (old self).allows_hiring(name, now)
+      and (fails or @is_after_hiring(old self, name, kind, now))
     :fire(who) => succeeds == (old self).allows_firing(name, who)
       and (fails or @is_after_firing(old self, name, who, now))
     :start =>
@@ -118,7 +118,7 @@ pub fn Hall.obey(edit self, edit tx: Tx, name: Name, order: Command, now: Monoto
       @remove_from_site(edit tx, name, site_name, now)
       @tell(edit tx, name, "You left {site_name}.")
     }
-    :hire(kind) => @hire(edit tx, name, kind)
+    :hire(kind) => @hire(edit tx, name, kind, now)
     :fire(who) => @fire(edit tx, name, who, now)
     :start => @start(edit tx, name, now)
     :lash(pole) => @lash(edit tx, name, pole, now)
@@ -154,23 +154,23 @@ fn Hall.site_list(self) -> Text {
 
 fn Hall.join(edit self, edit tx: Tx, name: Name, site_name: Name, now: MonotonicTime)
     fails Refused {
-  claim succeeds == (old self).allows_joining(name, site_name)
-  claim if fails { @keeps_all(old self) } else { @is_after_joining(old self, name, site_name) }
+  claim succeeds == (old self).allows_joining(name, site_name, now)
+  claim if fails { @keeps_all(old self) } else { @is_after_joining(old self, name, site_name, now) }
 
   if @players.at(name).site is some(current) { fail refused("You're already at {current}.") }
   if @sites.get(site_name) is some(site) { @check_backlog(site) }
   if not @sites.has(site_name) { @sites.put(site_name, Site(now)) }
-  @act_at_site(edit tx, site_name, site => site.join(name))
+  @act_at_site(edit tx, site_name, site => site.join(name, now))
   @players.at_to_edit(name).site = site_name
 }
 
-fn Hall.hire(edit self, edit tx: Tx, name: Name, kind: Kind) fails Refused {
-  claim succeeds == (old self).allows_hiring(name)
-  claim if fails { @keeps_all(old self) } else { @is_after_hiring(old self, name, kind) }
+fn Hall.hire(edit self, edit tx: Tx, name: Name, kind: Kind, now: MonotonicTime) fails Refused {
+  claim succeeds == (old self).allows_hiring(name, now)
+  claim if fails { @keeps_all(old self) } else { @is_after_hiring(old self, name, kind, now) }
 
   site_name = @site_of(name)
   @check_backlog(@sites.at(site_name))
-  @act_at_site(edit tx, site_name, site => site.hire(name, kind))
+  @act_at_site(edit tx, site_name, site => site.hire(name, kind, now))
 }
 
 // A site that has no room gives its own reason.

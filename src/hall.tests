@@ -96,6 +96,56 @@ test "a remark counts for just ten seconds, and someone's backlog is the first r
   }
 }
 
+const too_many = "That site has had too many newcomers. Try again in a minute."
+
+test "a join or a hiring is refused if the site has accepted ten in the last minute" {
+  var state = Hall {}, tx = Tx.for_test()
+  zero = Clock.monotonic()
+  for name in [Name("bob"), Name("eve"), Name("cy")] { expect state.arrive(edit tx, name) }
+  join = Command.join("pagoda")
+  state.obey(edit tx, "bob", join, zero)
+  for _ in 0..9 {
+    for order in [join, Command.leave] { state.obey(edit tx, "eve", order, zero + 5s) }
+  }
+
+  for time in [5s, 59.9s, 1m - 1us] {
+    expect state.obey(edit tx, "cy", join, zero + time) fails Refused { why: too_many }
+  }
+
+  state.obey(edit tx, "cy", join, zero + 1m)
+  expect state.obey(edit tx, "bob", :hire(:master), zero + 61s) fails Refused { why: too_many }
+  state.obey(edit tx, "bob", :hire(:master), zero + 65s)
+  expect state.sites.at("pagoda").builders == ["bob", "cy", "master-1"]
+}
+
+test "too many newcomers is the last reason given, and stops nobody who is there from playing" {
+  var state = Hall {}, tx = Tx.for_test()
+  now = Clock.monotonic()
+  for name in [Name("ann"), Name("bob")] { expect state.arrive(edit tx, name) }
+  join = Command.join("pagoda")
+  hire = Command.hire(:master)
+  state.obey(edit tx, "ann", join, now)
+  for _ in 0..6 {
+    for order in [hire, Command.fire("master-1")] { state.obey(edit tx, "ann", order, now) }
+  }
+
+  for _ in 0..3 { state.obey(edit tx, "ann", hire, now) }
+  expect state.obey(edit tx, "ann", join, now) fails Refused { why: "You're already at pagoda." }
+  expect state.obey(edit tx, "bob", join, now) fails Refused { why: "That site is full." }
+  state.obey(edit tx, "ann", :fire("master-1"), now)
+  state.tell(edit tx, "ann", "x".repeat(32 << 10))
+  expect state.obey(edit tx, "bob", join, now) fails Refused {
+    why: "A builder at that site is catching up on its news. Try again in a moment.",
+  }
+
+  _ = state.take_outbox("ann")
+  expect state.obey(edit tx, "bob", join, now) fails Refused { why: too_many }
+  for _ in 0..5 { state.obey(edit tx, "ann", :say("hi"), now) }
+  for order in [Command.start, Command.lash(pole_of("a0 a1")), Command.leave] {
+    expect state.obey(edit tx, "ann", order, now) succeeds
+  }
+}
+
 test "a long list of sites is cut short" {
   var state = Hall {}, tx = Tx.for_test()
   for number in 10..33 {
@@ -310,19 +360,29 @@ type Visit =
   | lash
   | blunder
   | finish
+  | pause
 
 type Visits = List<(Who, Visit)> where it.size <= 40
 
 const tower_poles: List<Pole> = poles_of(tower)
 
 // A plain model of one site, whose games all build the tower. `turns` has the builders of the game
-// that's under way, from the one whose turn it is.
-type Line { names: List<Text> = [], opener: Text? = none, turns: List<Text> = [], poles: Int = 0 }
+// that's under way, from the one whose turn it is. `arrivals` has the time of each join and hiring.
+type Line {
+  names: List<Text> = [],
+  opener: Text? = none,
+  turns: List<Text> = [],
+  poles: Int = 0,
+  arrivals: List<MonotonicTime> = [],
+}
 
 fn Line.is_playing(self) -> Bool { @turns.size >= 2 and @poles < tower_poles.size }
 
-fn Line.join(edit self, name: Text) {
-  if not @is_playing() and @names.size < 4 { @names.push_unique(name) }
+fn Line.join(edit self, name: Text, now: MonotonicTime) {
+  if @is_playing() or @names.size == 4 or @names.has(name) { return }
+  if @arrivals.count(time => now - time < 1m) == 10 { return }
+  @names.push(name)
+  @arrivals.push(now)
 }
 
 fn Line.leave(edit self, name: Text) {
@@ -331,9 +391,9 @@ fn Line.leave(edit self, name: Text) {
   if @names.all(other => other.contains("-")) { self = Line {} }
 }
 
-fn Line.hire(edit self, hirer: Name, kind: Kind) {
+fn Line.hire(edit self, hirer: Name, kind: Kind, now: MonotonicTime) {
   free = [1, 2, 3, 4].map(number => "{kind.name}-{number}").filter(name => not @names.has(name))
-  if @names.has(hirer) { @join(free[0]) }
+  if @names.has(hirer) { @join(free[0], now) }
 }
 
 fn Line.fire(edit self, firer: Name, name: Text) {
@@ -373,7 +433,7 @@ test "however builders come and go, each game is played in the order of the line
     match visit {
       :join => {
         state.try_to(name, :join("pagoda"), now)
-        line.join(name)
+        line.join(name, now)
       }
       :leave => {
         state.try_to(name, :leave, now)
@@ -388,11 +448,11 @@ test "however builders come and go, each game is played in the order of the line
         state.try_to(name, :leave, now)
         state.try_to(name, :join("pagoda"), now)
         line.leave(name)
-        line.join(name)
+        line.join(name, now)
       }
       :hire(kind) => {
         state.try_to(name, :hire(kind), now)
-        line.hire(name, kind)
+        line.hire(name, kind, now)
       }
       :fire(kind) => {
         state.try_to(name, :fire("{kind.name}-1"), now)
@@ -410,6 +470,7 @@ test "however builders come and go, each game is played in the order of the line
       :lash => if line.is_playing() { line.lash(edit state, now) }
       :blunder => state.try_to(name, :lash(pole_of("a0 b0")), now)  // It's always refused.
       :finish => while line.is_playing() { line.lash(edit state, now) }
+      :pause => now += 20s
     }
 
     awaited = line.turns.first_items(1).filter(each => line.is_playing() and each.contains("-"))

@@ -56,28 +56,35 @@ spec fn Hall.keeps_players(self, before: Hall, but: Name?) -> Bool {
   }
 }
 
-spec fn Hall.allows_joining(self, name: Name, site_name: Name) -> Bool {
-  @site_name_of(name) is none and if @sites.get(site_name) is some(site) { @allows_newcomer(site) }
+spec fn Hall.allows_joining(self, name: Name, site_name: Name, now: MonotonicTime) -> Bool {
+  @site_name_of(name) is none
+    and if @sites.get(site_name) is some(site) { @allows_newcomer(site, now) }
 }
 
-spec fn Hall.allows_newcomer(self, site: Site) -> Bool {
-  site.allows_joining() and every name: Name {
+spec fn Hall.allows_newcomer(self, site: Site, now: MonotonicTime) -> Bool {
+  site.allows_joining(now) and every name: Name {
     if site.builders.has(name) and @players.get(name) is some(player) {
       player.outbox.text.size <= 32 << 10
     }
   }
 }
 
-spec fn Hall.allows_hiring(self, name: Name) -> Bool {
-  @site_with(name) is some(site) and @allows_newcomer(site)
+spec fn Hall.allows_hiring(self, name: Name, now: MonotonicTime) -> Bool {
+  @site_with(name) is some(site) and @allows_newcomer(site, now)
 }
 
-spec fn Hall.is_after_hiring(self, before: Hall, name: Name, kind: Kind) -> Bool {
+spec fn Hall.is_after_hiring(
+  self,
+  before: Hall,
+  name: Name,
+  kind: Kind,
+  now: MonotonicTime,
+) -> Bool {
   @keeps_players(before, but: none)
     and @keeps_sites(before, but: before.site_name_of(name))
     and before.site_with(name) is some(was)
     and @site_with(name) is some(site)
-    and site.is_after_hiring(was, kind)
+    and site.is_after_hiring(was, kind, now)
 }
 
 spec fn Hall.allows_firing(self, name: Name, who: Text) -> Bool {
@@ -85,15 +92,21 @@ spec fn Hall.allows_firing(self, name: Name, who: Text) -> Bool {
 }
 
 // Whether this player is now the last in line at that site, and nobody else has moved.
-spec fn Hall.is_after_joining(self, before: Hall, name: Name, site_name: Name) -> Bool {
+spec fn Hall.is_after_joining(
+  self,
+  before: Hall,
+  name: Name,
+  site_name: Name,
+  now: MonotonicTime,
+) -> Bool {
   @site_name_of(name) == site_name
     and @keeps_players(before, but: name)
     and @keeps_sites(before, but: site_name)
     and @sites.get(site_name) is some(site)
     and if before.sites.get(site_name) is some(was) {
-      site.is_after_joining(was, name)
+      site.is_after_joining(was, name, now)
     } else {
-      site.builders == [name]
+      site.builders == [name] and site.newcomers_left(now) == 9
     }
 }
 

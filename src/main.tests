@@ -371,9 +371,10 @@ test "a builder who keeps coming and going can't get another disconnected" with 
   with_server(() => {
     _ = start_game("pagoda", ["ann", "bob"])
 
-    // This makes news faster than bob's connection carries it.
+    // With no limit, this would make news faster than bob's connection carries it.
     _ = send("ann", "leave\njoin pagoda\n".repeat(3000) + "leave")
     expect not receive("bob").ends_with("Goodbye.\n")
+    wait(1m)
     expect send("ann", "join pagoda").contains("Builders here: bob, ann.")
     expect_start("bob", ["bob", "ann"])
   })
@@ -684,9 +685,10 @@ test "a builder who keeps hiring and firing can't get another disconnected" with
     sign_in(["bob"])
     _ = send("bob", "join pagoda")
 
-    // This makes news faster than bob's connection carries it.
+    // With no limit, this would make news faster than bob's connection carries it.
     _ = send("ann", "hire master\nfire master-1\n".repeat(3000) + "leave")
     expect not receive("bob").ends_with("Goodbye.\n")
+    wait(1m)
     expect send("bob", "hire master").contains("Builders here: bob, master-1.")
   })
 }
@@ -1060,7 +1062,7 @@ test "a builder who keeps talking can't get another disconnected" with scenarios
   with_server(() => {
     _ = start_game("pagoda", ["ann", "bob"])
 
-    // This makes news faster than bob's connection carries it.
+    // With no limit, this would make news faster than bob's connection carries it.
     var replies = ""
     for _ in 0..10 {
       replies.add(send("ann", "say {"x".repeat(200)}\n".repeat(100)))
@@ -1184,5 +1186,20 @@ test "a flood of hiring and firing doesn't keep a slow reader from his turn" wit
     expect send("cy", "join pagoda") == under_way
     for name in ["bob", "eve"] { _ = send(name, "leave") }
     expect send("cy", "join pagoda").starts_with("cy joined.")
+  })
+}
+
+test "of those who race to be a site's tenth newcomer, one gets in" with scenarios {
+  with_server(() => {
+    ann_hires([])
+    sign_in(["bob", "cy"])
+    _ = send("ann", "hire master\nfire master-1\n".repeat(8))
+    racers: List<(Str, Str)> = [
+      ("ann", "hire master"),
+      ("bob", "join pagoda"),
+      ("cy", "join pagoda"),
+    ]
+    replies = simulate(only: [], () => tasks.map(racers, ((name, line)) => send(name, line)))
+    expect replies.count(reply => reply.contains(too_many_newcomers)) == 2
   })
 }

@@ -2,6 +2,7 @@
 // it returns the news for the builders who are then at the site.
 part proofs/site
 
+import rate_limit { Window, WindowLimit }
 import ./command { Name, Refused, refused }
 import ./computer { Choice, Kind, Turn }
 import ./game { Builder, Game, Move, Seat, max_builders, min_builders }
@@ -13,15 +14,22 @@ import ./scaffold
 // count from when they hear of the turn, and it leaves the rest for thinking.
 const computer_pause = 1100ms
 
+// Each newcomer can bring about 2.5 KB of news, in remarks and pictures. With the limit on talk,
+// this keeps all of a site's news under the 1,000 bytes a second that a slow reader takes.
+const newcomer_limit = WindowLimit { n: 10, per: 1m }
+
 // `builders` are the people and computers who are here now, and `game` is the latest, which may be
 // over.
 // `last_opener` is whoever last lashed a game's first pole here, and may have left since.
+// `newcomers` counts the joins and hirings that were accepted.
 pub type Site {
   pub readonly builders: List<Text> = [],
   game: Game? = none,
   last_opener: Text? = none,
   turn_began: MonotonicTime,
+  newcomers: Window = Window(),
 }
+  claim @newcomers.is_well_formed(newcomer_limit)
   claim @builders.size <= max_builders and @builders.all_distinct(name => name)
   claim every name in @builders { is_person(name) != is_computer(name) }
 
@@ -46,6 +54,9 @@ pub type Site {
 
   // Only a pole changes who opened last.
   claim every method except [lash] { @last_opener == old @last_opener }
+
+  // Only a join or a hiring counts as a newcomer, and nothing wipes the count.
+  claim every method except [join, hire, admit] { identical(@newcomers, old @newcomers) }
 
   // Whatever the others do, the builder who is due to open stays so until they open or leave.
   claim every method {
@@ -87,47 +98,60 @@ pub fn Site.people(self) -> List<Name> {
 
 pub fn Site.has_room(self) -> Bool { @builders.size < max_builders and not @is_playing() }
 
-pub spec fn Site.allows_joining(self) -> Bool { not @is_playing() and @builders.size < 4 }
+// How many more newcomers it may take now, of ten in any minute.
+pub spec fn Site.newcomers_left(self, now: MonotonicTime) -> Int {
+  @newcomers.remaining(WindowLimit { n: 10, per: 1m }, now)
+}
 
-pub spec fn Site.is_after_joining(self, before: Site, name: Text) -> Bool {
+pub spec fn Site.allows_joining(self, now: MonotonicTime) -> Bool {
+  not @is_playing() and @builders.size < 4 and @newcomers_left(now) > 0
+}
+
+pub spec fn Site.is_after_joining(self, before: Site, name: Text, now: MonotonicTime) -> Bool {
   @builders == before.builders + [name]
+    and @newcomers_left(now) == before.newcomers_left(now) - 1
     and identical(@game, before.game)
     and @last_opener == before.last_opener
     and @turn_began == before.turn_began
 }
 
 // allow(slow-guard): a site has at most four builders, and the news lists them all anyway.
-pub fn Site.join(edit self, name: Name) -> Text fails Refused {
+pub fn Site.join(edit self, name: Name, now: MonotonicTime) -> Text fails Refused {
   require not @builders.has(name)
-  claim succeeds == (old self).allows_joining()
-  claim if fails { identical(self, old self) } else { @is_after_joining(old self, name) }
+  claim succeeds == (old self).allows_joining(now)
+  claim if fails { identical(self, old self) } else { @is_after_joining(old self, name, now) }
 
-  @admit(name)
+  @admit(name, now)
   "{name} joined. {@roll_call()}"
 }
 
-pub spec fn Site.is_after_hiring(self, before: Site, kind: Kind) -> Bool {
+pub spec fn Site.is_after_hiring(self, before: Site, kind: Kind, now: MonotonicTime) -> Bool {
   @builders.last() is some(name)
     and computer.kind_of(name) == kind
-    and @is_after_joining(before, name)
+    and @is_after_joining(before, name, now)
 }
 
-pub fn Site.hire(edit self, hirer: Name, kind: Kind) -> Text fails Refused {
-  claim succeeds == (old self).allows_joining()
-  claim if fails { identical(self, old self) } else { @is_after_hiring(old self, kind) }
+pub fn Site.hire(edit self, hirer: Name, kind: Kind, now: MonotonicTime) -> Text fails Refused {
+  claim succeeds == (old self).allows_joining(now)
+  claim if fails { identical(self, old self) } else { @is_after_hiring(old self, kind, now) }
 
   name = kind.free_name(@builders)
-  @admit(name)
+  @admit(name, now)
   "{hirer} hired {name}. {@roll_call()}"
 }
 
-fn Site.admit(edit self, name: Text) fails Refused {
+fn Site.admit(edit self, name: Text, now: MonotonicTime) fails Refused {
   proved require not @builders.has(name) and is_person(name) != is_computer(name)
-  claim succeeds == (old self).allows_joining()
-  claim if fails { identical(self, old self) } else { @is_after_joining(old self, name) }
+  claim succeeds == (old self).allows_joining(now)
+  claim if fails { identical(self, old self) } else { @is_after_joining(old self, name, now) }
 
   if @is_playing() { fail game_under_way() }
   if not @has_room() { fail refused("That site is full.") }
+  if @newcomers.remaining(newcomer_limit, now) == 0 {
+    fail refused("That site has had too many newcomers. Try again in a minute.")
+  }
+
+  _ = @newcomers.try_take(newcomer_limit, now)
   @builders.push(name)
 }
 

@@ -6,7 +6,7 @@ fn now() -> MonotonicTime { Clock.monotonic() }
 fn play(names: [Name], poles: Str) -> (Site, Text) {
   var site = Site(now()), latest = ""
   {
-    for name in names { _ = site.join(name) }
+    for name in names { _ = site.join(name, now()) }
     _ = site.start(now())
     for at, pole in poles_of(poles) { latest = site.lash(names[at % names.size], pole, now()) }
   } catch refusal {
@@ -22,7 +22,7 @@ test "fixing the top level ends the game, and the next builder starts the next" 
   expect latest.ends_with("\nGame over. bob wins with 36 points. Type start to play again.")
 
   var site = played
-  _ = site.join("cy")
+  _ = site.join("cy", now())
   expect site.lash(each("ann", "cy"), pole_of("e0 e1"), now()) fails Refused {
     why: "The game is over. Type start to play again.",
   }
@@ -52,7 +52,7 @@ test "the winner can leave after the game, and the result stands" {
 test "the next builder still opens if the opener leaves after the game and another joins" {
   var site = play(["ann", "bob", "cy"], tower).0
   _ = site.leave("ann", now())
-  _ = site.join("ed")
+  _ = site.join("ed", now())
   expect site.start(now()).ends_with("It's bob's turn.")
   expect site.builders == ["bob", "cy", "ed"]
 }
