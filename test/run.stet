@@ -1,12 +1,10 @@
 // Tries the built server on real sockets: many whole games at once, with and without masters, a
-// player who never reads, a flood of talk, and the longest line. It's run with the program's path
-// in PROGRAM and a free port in PORT.
-import exec
+// player who never reads, a flood of talk, and the longest line.
 import net
 import random
-import settings
 import tasks
 import ../src/grid
+import ./harness { Client, gather, with_server }
 
 const site_count = 100
 const master_count = 50
@@ -14,44 +12,6 @@ const master_count = 50
 // A narrow tower, in which every second pole captures a joint.
 const tower = "a0 a1,b0 a1,b0 b1,a1 b1,a1 a2,b1 a2,b1 b2,a2 b2,a2 a3,b2 a3,b2 b3,a3 b3,"
   + "a3 a4,b3 a4,b3 b4,a4 b4,a4 a5,b4 a5,b4 b5,a5 b5,a5 a6,b5 a6"
-
-unique type Client { connection: net.Conn, unread: Text = "" }
-
-fn Client.new(port: net.Port, name: Str) -> Client {
-  var client = Client { connection: net.connect("127.0.0.1", port) }
-  client.send(name)
-  client.wait_for("Hello, {name}.")
-  client
-}
-
-fn Client.send(self, line: Str) { @connection.add("{line}\n".bytes) }
-
-fn Client.wait_for(edit self, expected: Str) { _ = @read_until(expected) }
-
-// Reads up to the end of `expected`, and returns what came before it.
-fn Client.read_until(edit self, expected: Str) -> Text {
-  loop {
-    if @unread.cut_text(expected) is (before, some(rest)) {
-      text = Text(before)
-      @unread = Text(rest)
-      return text
-    }
-
-    @unread.add((@connection.next() else panic("closed before `{expected}`")).utf8_lossy())
-  }
-}
-
-fn gather(port: net.Port, site: Int, names: [Text]) -> List<Client> {
-  var clients = List<Client>()
-  for name in names {
-    var client = Client(port, name)
-    client.send("join s{site}")
-    client.wait_for("{name} joined.")
-    clients.push(client)
-  }
-
-  clients
-}
 
 fn play_a_game(port: net.Port, site: Int) {
   names = List.filled_by(4, seat => "s{site}b{seat}")
@@ -68,18 +28,18 @@ fn play_a_game(port: net.Port, site: Int) {
 }
 
 // Reads to the end of the next picture, and returns whether the game goes on.
-fn Client.read_position(edit self) -> Bool {
-  @wait_for("a     b     c     d     e")
-  @wait_for("\n")
-  not @read_until("\n").starts_with("Game over.")
+fn read_position(edit client: Client) -> Bool {
+  client.wait_for("a     b     c     d     e")
+  client.wait_for("\n")
+  not client.read_until("\n").starts_with("Game over.")
 }
 
 // Lashes the first of these poles that's accepted, and returns when it was sent.
-fn Client.lash_any(edit self, poles: [Text]) -> MonotonicTime {
+fn lash_any(edit client: Client, poles: [Text]) -> MonotonicTime {
   for pole in poles {
     sent = Clock.monotonic()
-    @send(pole)
-    reply = @read_until("\n")
+    client.send(pole)
+    reply = client.read_until("\n")
     if Clock.monotonic() - sent > 1s { panic("a command took {Clock.monotonic() - sent}") }
     if reply.contains(" lashed ") { return sent }
   }
@@ -98,11 +58,11 @@ fn play_a_master(port: net.Port, site: Int) {
   var turn = 0, began = Clock.monotonic()
   loop {
     for edit client in clients {
-      if not client.read_position() { return }
+      if not read_position(edit client) { return }
     }
 
     if turn % 4 < 3 {
-      began = clients[turn % 4].lash_any(poles)
+      began = lash_any(edit clients[turn % 4], poles)
     } else {
       clients[0].wait_for("master-1 lashed")
       took = Clock.monotonic() - began
@@ -132,14 +92,7 @@ fn outlast_a_flood(port: net.Port, site: Int) {
   clients[0].wait_for("hearer says: {remark}\nhearer lashed b0 a1")
 }
 
-fn main() {
-  program = Env.get("PROGRAM") else panic("PROGRAM isn't set")
-  port = settings.port("PORT") else panic("PORT isn't set")
-  command = exec.any_program(program, ["--listen", "127.0.0.1:{port}"])
-  :started(server) = exec.start(command, exec.Start { output: :pipe, error: :inherit })
-    else panic("the server didn't start")
-  if Exec.stream(server, :output)?.next() is none { panic("the server didn't start") }
-
+fn try_everything(port: net.Port) {
   // This player asks for megabytes and reads none, which mustn't hold up the games.
   deaf = Client(port, "deaf")
   deaf.send("rules\n".repeat(10_000))
@@ -151,6 +104,6 @@ fn main() {
   wordy.send("help".pad_start(4096))
   wordy.send("help".pad_start(4097))
   wordy.wait_for("That line is too long.")
-
-  if exec.stop(server, :term, 10s) is not :exited(0) { panic("the server didn't stop cleanly") }
 }
+
+fn main() { with_server(try_everything) }
