@@ -158,6 +158,8 @@ test "a long list of sites is cut short" {
   expect state.site_list().ends_with("\ns29: p29\nand 3 more")
 }
 
+const no_sites = "No site is waiting for builders. Open one, as in: join pagoda"
+
 type Who = ann | bob | cy | di | ed
 type Where = pagoda | tower
 
@@ -226,6 +228,10 @@ test "whatever players do, each is at just the site that lists them, and no game
       listed_at = state.sites.keys_where((_, site) => site.builders.has(each))
       expect listed_at.size <= 1 and listed_at.first() == state.players.at(each).site
     }
+
+    open = state.sites.keys_where((_, site) => site.has_room()).sorted()
+    lines = open.map(site_name => "{site_name}: {state.sites.at(site_name).builders.join(", ")}")
+    expect state.site_list() == if open.is_empty() { no_sites } else { lines.join("\n") }
 
     for site_name in state.sites.keys() {
       site = state.sites.at(site_name)
@@ -476,6 +482,8 @@ test "however builders come and go, each game is played in the order of the line
     awaited = line.turns.first_items(1).filter(each => line.is_playing() and each.contains("-"))
     expect state.computer_turns(now + 2s).map(((_, turn)) => turn.name) == awaited
     expect state.sites.has("pagoda") == not line.names.is_empty()
+    has_room = not line.is_playing() and 1 <= line.names.size <= 3
+    expect state.site_list() == if has_room { "pagoda: {line.names.join(", ")}" } else { no_sites }
     site = state.sites.get("pagoda") else continue
     expect site.builders == line.names
     if line.is_playing() {

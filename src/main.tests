@@ -1203,3 +1203,33 @@ test "of those who race to be a site's tenth newcomer, one gets in" with scenari
     expect replies.count(reply => reply.contains(too_many_newcomers)) == 2
   })
 }
+
+// The lines that list those of the sites s01 to s22, each with just its opener.
+fn listed(first: Int, last: Int) -> Text {
+  var lines = ""
+  for number in first..=last { lines.add("s{number.zero_pad(2)}: p{number.zero_pad(2)}\n") }
+  lines
+}
+
+test "the list of sites follows every change at once" with scenarios {
+  with_server(() => {
+    for number in reverse 1..23 {
+      name = "p{number.zero_pad(2)}"
+      _ = send(name, "{name}\njoin s{number.zero_pad(2)}")
+    }
+
+    sign_in(["dee"])
+    expect send("dee", "sites") == "{listed(1, 20)}and 2 more\n"
+    _ = send("p01", "hire master")
+    expect send("dee", "sites") == "s01: p01, master-1\n{listed(2, 20)}and 2 more\n"
+    _ = send("p01", "start")
+    expect send("dee", "sites") == "{listed(2, 21)}and 1 more\n"
+    close("p02")
+    expect receive("dee") == ""
+    expect send("dee", "sites") == listed(3, 22)
+    _ = send("p03", "hire apprentice\n".repeat(3))
+    expect send("dee", "sites") == listed(4, 22)
+    _ = send("p03", "fire apprentice-3")
+    expect send("dee", "sites") == "s03: p03, apprentice-1, apprentice-2\n{listed(4, 22)}"
+  })
+}

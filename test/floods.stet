@@ -36,9 +36,49 @@ fn play_beside_a_crowd(port: net.Port, crowd: [Client]) {
   )
 }
 
+// Each kind of line, between games and during one. The site is opened just before it and closed
+// just after, so remembering the last answer won't do. Its name may come first or last in the list.
+fn routines() -> List<Text> {
+  lines = "sites,join b,hire master,fire master-1,start,a0 a1,board,dismiss,say hi,rules,help,?,"
+  var all = List<Text>()
+  for setup in ["join a", "join z\nhire master", "join a\nhire master\nstart"] {
+    for line in lines.split(',') { all.push("{setup}\n{line}\nleave\n") }
+  }
+
+  all
+}
+
+// The best of several tries, since the machine may be busy.
+fn time_routine(edit client: Client, routine: Str) -> Duration {
+  var best = forever
+  for _ in 0..7 {
+    began = Clock.monotonic()
+    client.send(routine.repeat(100) + "join")
+    client.wait_for("Say which site")
+    best = min(best, Clock.monotonic() - began)
+  }
+
+  best
+}
+
+// Returns the crowd. No command may get much slower as it grows from 30 sites to 3,000, since all
+// the other players wait while one is carried out.
+fn time_commands_as_a_crowd_grows(port: net.Port) -> List<Client> {
+  numbers = List.filled_by(crowd_size, number => number)
+  var timer = Client(port, "timer"), crowd = gather_a_crowd(port, numbers[..30])
+  timed = routines().map(routine => (routine, time_routine(edit timer, routine)))
+  crowd.append(gather_a_crowd(port, numbers[30..]))
+  for (routine, before) in timed {
+    after = time_routine(edit timer, routine)
+    if after > before * 4 + 2ms { panic("a crowd slowed {routine} from {before} to {after}") }
+  }
+
+  crowd
+}
+
 fn main() {
   with_server(port => {
-    crowd = gather_a_crowd(port, List.filled_by(crowd_size, number => number))
+    crowd = time_commands_as_a_crowd_grows(port)
     play_beside_a_crowd(port, crowd)
   })
 }
