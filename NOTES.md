@@ -28,6 +28,7 @@ None.
     its game.
 16. Only my own accepted remarks count against my talk, and neither that limit nor the one on
     newcomers ever stops me from moving, starting, dismissing or leaving.
+17. Other people's asking for the list of sites doesn't make my computer builder late.
 
 ## Other rules that a player would notice
 - The scaffold rises as it stiffens: a pole may reach one level above the highest fixed joint.
@@ -64,7 +65,8 @@ None.
   builder at the site may `dismiss` the staller, which counts as leaving. The five minutes begin
   again with a new game, a move, or the leaving of the builder whose turn it was, and nothing else.
 - "Freedom left" counts the whole grid: 60 at first, two for each joint above the ground.
-- `sites` shows the first 20 sites, by name, that have room and no game under way.
+- `sites` shows the first 20 sites, by name, that have room and no game under way. It's always up
+  to date, and may be asked for as often as anyone likes.
 - While more than 32 KB of news is waiting for a builder, whoever tries to join their site, or to
   hire there, is told to try again in a moment. So even a reader who is too slow for rule 10 can't
   have more than 64 KB piled up by the others.

@@ -7,6 +7,7 @@ import shared_state { SharedState, Table, Tx, Visitor }
 import tasks
 import ./command { Command, Name, Refused, Remark, refused }
 import ./computer { Choice, Kind, Turn }
+import ./directory { Directory }
 import ./grid { Pole }
 import ./news
 import ./site { Site }
@@ -37,7 +38,13 @@ type Player { site: Name? = none, outbox: Outbox = Outbox {}, remarks: Window = 
   claim @remarks.is_well_formed(talk_limit)
 
 // A site lasts only while a person is at it, so there are never more sites than players.
-pub type Hall { players: Table<Name, Player> = Table(), sites: Table<Name, Site> = Table() }
+// `open_sites` has the listing of each site that has room. Everyone waits while a command is
+// carried out, so none may look at all of the sites.
+pub type Hall {
+  players: Table<Name, Player> = Table(),
+  sites: Table<Name, Site> = Table(),
+  open_sites: Directory = Directory(),
+}
   // It stays in order. Two of those left out do just part of a change, and the last is only for
   // shared_state's own upkeep.
   claim every method except [remove_from_site, act_at_site, visit_tables] {
@@ -140,16 +147,18 @@ fn Hall.site_of(self, name: Name) -> Name fails Refused {
 }
 
 fn Hall.site_list(self) -> Text {
-  open = @sites.keys_where((_, site) => site.has_room()).sorted()
-  if open.is_empty() {
+  if @open_sites.size() == 0 {
     return "No site is waiting for builders. Open one, as in: join pagoda"
   }
 
-  var lines = open.first_items(max_listed_sites)
-    .map(site_name => { "{site_name}: {@sites.at(site_name).builders.join(", ")}" })
+  listed = @open_sites.first_lines(max_listed_sites).join("\n")
+  unlisted = @open_sites.size() - max_listed_sites
+  if unlisted > 0 { "{listed}\nand {unlisted} more" } else { listed }
+}
 
-  if open.size > lines.size { lines.push("and {open.size - lines.size} more") }
-  lines.join("\n")
+// Returns the line that `sites` shows for a site, if it has room.
+fn listing_of(site_name: Name, site: Site) -> Text? {
+  if site.has_room() { "{site_name}: {site.builders.join(", ")}" } else { none }
 }
 
 fn Hall.join(edit self, edit tx: Tx, name: Name, site_name: Name, now: MonotonicTime)
@@ -283,13 +292,17 @@ fn Hall.remove_from_site(edit self, edit tx: Tx, name: Text, site_name: Name, no
 
   if Name.of(name) is some(person) { @players.at_to_edit(person).site = none }
   @act_at_site(edit tx, site_name, site => site.leave(name, now))
-  if @sites.at(site_name).people().is_empty() { @sites.remove(site_name) }
+  if @sites.at(site_name).people().is_empty() {
+    @sites.remove(site_name)
+    @open_sites.set(site_name, none)
+  }
 }
 
-// Changes a site, and tells the people there the news that `act` returns.
+// Changes a site and its listing, and tells the people there the news that `act` returns.
 fn Hall.act_at_site<E>(edit self, edit tx: Tx, site_name: Name, act: fn(edit Site) -> Text fails E)
     fails E {
   message = act(edit @sites.at_to_edit(site_name))
+  @open_sites.set(site_name, listing_of(site_name, @sites.at(site_name)))
   @tell_site(edit tx, site_name, message)
 }
 
