@@ -51,6 +51,11 @@ pub type Hall {
     if (old self).is_in_order() { @is_in_order() }
   }
 
+  // Nothing but a remark changes anyone's count of remarks.
+  claim every method except [obey, say, count_remark, visit_tables] {
+    @keeps_remarks(old self, but: none)
+  }
+
 fn Hall.visit_tables(edit self, edit visitor: Visitor) {
   @players.visit(edit visitor)
   @sites.visit(edit visitor)
@@ -62,6 +67,10 @@ pub fn new() -> SharedState<Hall> { shared_state.new(Hall {}, Hall.visit_tables)
 pub fn Hall.arrive(edit self, edit tx: Tx, name: Name) -> Bool {
   claim result == not (old @players).has(name)
   claim @players.has(name) and @site_name_of(name) == (old self).site_name_of(name)
+  claim if result {
+    every now: MonotonicTime { @remarks_left(name, now) == 5 }
+  }
+
   claim @keeps_sites(old self, but: none) and @keeps_players(old self, but: name)
 
   if @players.has(name) { return false }
@@ -94,6 +103,9 @@ pub fn Hall.obey(edit self, edit tx: Tx, name: Name, order: Command, now: Monoto
 
   // No command touches a site but the sender's own.
   claim @keeps_sites(old self, but: if order is :join(site_name) { site_name } else { here })
+
+  // Only a player's own accepted remarks count against their talk.
+  claim @keeps_remarks(old self, but: if succeeds and order is :say(_) { name } else { none })
 
   // What each command does, and when it's accepted. Looking around can't put off a dismissal.
   claim match order {
@@ -278,12 +290,29 @@ fn Hall.say(edit self, edit tx: Tx, name: Name, remark: Remark, now: MonotonicTi
   site_name = @site_of(name)
   message = "{name} says: {remark}"
   if @has_straggler(@sites.at(site_name), adding: message.size + "\n".size) { fail catching_up() }
+  @count_remark(name, now)
+  @tell_site(edit tx, site_name, message)
+}
+
+fn Hall.count_remark(edit self, name: Name, now: MonotonicTime) fails Refused {
+  claim succeeds == ((old self).remarks_left(name, now) > 0)
+  claim if fails { @keeps_all(old self) } else { @has_counted_remark(old self, name, now) }
+  claim identical(@sites, old @sites) and @keeps_players(old self, but: none)
+  claim every other: Name {
+    @players.get(other)?.outbox == (old @players).get(other)?.outbox
+  }
+
   if @players.at(name).remarks.remaining(talk_limit, now) == 0 {
     fail refused("You're talking too fast. Try again in a moment.")
   }
 
-  @tell_site(edit tx, site_name, message)
   _ = @players.at_to_edit(name).remarks.try_take(talk_limit, now)
+  prove @keeps_remarks(old self, but: name)
+  spec was = (old @players).at(name).remarks
+  spec after = @players.at(name).remarks
+  prove after.is_after_take(was, talk_limit, now, 1)
+  prove after.remaining(talk_limit, now) == was.remaining(talk_limit, now) - 1
+  prove @remarks_left(name, now) == (old self).remarks_left(name, now) - 1
 }
 
 fn Hall.remove_from_site(edit self, edit tx: Tx, name: Text, site_name: Name, now: MonotonicTime) {
@@ -314,6 +343,7 @@ fn Hall.tell_site(edit self, edit tx: Tx, site_name: Name, message: Str) {
   for at, name in people {
     invariant @has_told_just(old self, people[..at], message)
     invariant identical(@sites, old @sites) and @keeps_players(old self, but: none)
+    invariant @keeps_remarks(old self, but: none)
 
     @tell(edit tx, name, message)
   }

@@ -56,6 +56,17 @@ spec fn Hall.keeps_players(self, before: Hall, but: Name?) -> Bool {
   }
 }
 
+// Whether the players who are still connected have the same remarks counted, but for one at most.
+spec fn Hall.keeps_remarks(self, before: Hall, but: Name?) -> Bool {
+  every name: Name {
+    if name != but
+        and before.players.get(name) is some(was)
+        and @players.get(name) is some(player) {
+      identical(player.remarks, was.remarks)
+    }
+  }
+}
+
 spec fn Hall.allows_joining(self, name: Name, site_name: Name, now: MonotonicTime) -> Bool {
   @site_name_of(name) is none
     and if @sites.get(site_name) is some(site) { @allows_newcomer(site, now) }
@@ -224,6 +235,12 @@ spec fn Hall.remarks_left(self, name: Name, now: MonotonicTime) -> Int {
   player.remarks.remaining(WindowLimit { n: 5, per: 10s }, now)
 }
 
+// Whether the speaker has one remark fewer left, and nobody else's count has changed.
+spec fn Hall.has_counted_remark(self, before: Hall, speaker: Name, now: MonotonicTime) -> Bool {
+  @remarks_left(speaker, now) == before.remarks_left(speaker, now) - 1
+    and @keeps_remarks(before, but: speaker)
+}
+
 // Whether the speaker has a remark left, and is at a site where everyone has room for the line and
 // its newline.
 spec fn Hall.allows_remark(self, speaker: Name, remark: Remark, now: MonotonicTime) -> Bool {
@@ -234,8 +251,8 @@ spec fn Hall.allows_remark(self, speaker: Name, remark: Remark, now: MonotonicTi
   }
 }
 
-// Whether just the people at the speaker's site have been told, the speaker has one remark fewer
-// left, and nothing else has changed.
+// Whether just the people at the speaker's site have been told, the remark has been counted, and
+// nothing else has changed.
 spec fn Hall.is_after_remark(
   self,
   before: Hall,
@@ -244,7 +261,7 @@ spec fn Hall.is_after_remark(
   now: MonotonicTime,
 ) -> Bool {
   @keeps_players(before, but: none)
-    and @remarks_left(speaker, now) == before.remarks_left(speaker, now) - 1
+    and @has_counted_remark(before, speaker, now)
     and @keeps_sites(before, but: none)
     and before.site_with(speaker) is some(site)
     and @has_told_just(before, site.people(), line_of(speaker, remark))
@@ -267,7 +284,7 @@ spec fn Hall.has_told_just(self, before: Hall, names: [Name], message: Str) -> B
     if names.has(name) {
       @has_told(before, name, message)
     } else {
-      @players.get(name) == before.players.get(name)
+      @players.get(name)?.outbox == before.players.get(name)?.outbox
     }
   }
 }
