@@ -7,9 +7,9 @@ fn Tree.is_balanced(self) -> Bool {
 }
 
 test "a directory agrees with a plain map, and stays balanced" (seed: u32) {
-  var rng = random.new(seed), directory = Directory(), model = Map<Text, Text>()
+  var rng = random.new(seed), directory = Directory(), model = Map<Name, Text>()
   for step in 0..300 {
-    key = "{rng.below(60)}"
+    key = Name("{rng.below(60)}")
 
     // It grows at first, and then shrinks.
     if rng.below(300) < step {
@@ -28,7 +28,7 @@ test "a directory agrees with a plain map, and stays balanced" (seed: u32) {
 }
 
 test "keys that come or go in order don't make it lopsided" {
-  rising = List.filled_by(500, number => number.zero_pad(3))
+  rising = List.filled_by(500, number => Name(number.zero_pad(3)))
   inward = List.filled_by(500, at => rising[if at % 2 == 0 { at / 2 } else { 499 - at / 2 }])
   var directory = Directory()
   for line in [some(Text("here")), none] {

@@ -7,7 +7,7 @@ import shared_state { SharedState, Table, Tx, Visitor }
 import tasks
 import ./command { Command, Name, Refused, Remark, refused }
 import ./computer { Choice, Kind, Turn }
-import ./directory { Directory }
+import ./directory { Directory, Entry }
 import ./grid { Pole }
 import ./news
 import ./site { Site }
@@ -49,6 +49,11 @@ pub type Hall {
   // shared_state's own upkeep.
   claim every method except [remove_from_site, act_at_site, visit_tables] {
     if (old self).is_in_order() { @is_in_order() }
+  }
+
+  // The list of sites is never out of date.
+  claim every method except [act_at_site, visit_tables] {
+    if (old self).is_up_to_date() { @is_up_to_date() }
   }
 
   // Nothing but a remark changes anyone's count of remarks.

@@ -14,7 +14,15 @@ spec fn Hall.is_in_order(self) -> Bool {
   }
 }
 
-pub proof fn begins_in_order() { claim Hall {}.is_in_order() }
+// Whether `open_sites` has just the sites that have room, each with its builders as they now stand.
+spec fn Hall.is_up_to_date(self) -> Bool {
+  every entry: Entry {
+    @open_sites.entries().has(entry)
+      == (@sites.get(entry.key) is some(site) and listing_of(entry.key, site) == entry.line)
+  }
+}
+
+pub proof fn begins_in_order() { claim Hall {}.is_in_order() and Hall {}.is_up_to_date() }
 
 // A game only ever waits for a person who is connected, and at that site to make the move.
 pub proof fn never_waits_for_a_ghost(hall: Hall, site_name: Name, name: Name) {
