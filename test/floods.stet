@@ -1,15 +1,26 @@
 // Floods the built server on real sockets, and checks that others can still play.
 import net
 import tasks
-import ./harness { Client, with_server }
+import ./harness { Client, gather, with_server }
 
 const crowd_size = 3000
+
+// bob reads 1,000 bytes a second. eve sends the whole flood at once, and then starts a game.
+fn reach_a_slow_reader(port: net.Port, site: Int, flood: Str) {
+  var clients = gather(port, site, ["bob{site}", "eve{site}"])
+  clients[0].speed = 1000
+  began = Clock.monotonic()
+  clients[1].send("{flood}start")
+  clients[0].wait_for("It's bob{site}'s turn.")
+  took = Clock.monotonic() - began
+  if took > 5s { panic("a slow reader saw his turn after {took}") }
+}
 
 // Each of these connections has opened a site of its own.
 fn gather_a_crowd(port: net.Port, numbers: [Int]) -> List<Client> {
   tasks.map(numbers, max_tasks: 100, number => {
     var client = Client(port, "p{number}")
-    client.send("join s{number}")
+    client.send("join c{number}")
     client.wait_for("p{number} joined.")
     client
   })
@@ -78,6 +89,8 @@ fn time_commands_as_a_crowd_grows(port: net.Port) -> List<Client> {
 
 fn main() {
   with_server(port => {
+    reach_a_slow_reader(port, 1, "say {"x".repeat(200)}\n".repeat(2500))
+    reach_a_slow_reader(port, 2, "hire master\nfire master-1\n".repeat(4000))
     crowd = time_commands_as_a_crowd_grows(port)
     play_beside_a_crowd(port, crowd)
   })

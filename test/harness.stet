@@ -3,6 +3,7 @@
 import exec
 import net
 import settings
+import tasks
 
 pub fn with_server<E>(script: fn(net.Port) fails E) {
   program = Env.get("PROGRAM") else panic("PROGRAM isn't set")
@@ -16,7 +17,8 @@ pub fn with_server<E>(script: fn(net.Port) fails E) {
   if exec.stop(server, :term, 10s) is not :exited(0) { panic("the server didn't stop cleanly") }
 }
 
-pub unique type Client { connection: net.Conn, unread: Text = "" }
+// A client that has a `speed` reads only that many bytes a second.
+pub unique type Client { connection: net.Conn, unread: Text = "", pub speed: Int? = none }
 
 pub fn Client.new(port: net.Port, name: Str) -> Client {
   var client = Client { connection: net.connect("127.0.0.1", port) }
@@ -38,8 +40,16 @@ pub fn Client.read_until(edit self, expected: Str) -> Text {
       return text
     }
 
-    @unread.add((@connection.next() else panic("closed before `{expected}`")).utf8_lossy())
+    @unread.add((@read_some() else panic("closed before `{expected}`")).utf8_lossy())
   }
+}
+
+fn Client.read_some(self) -> List<u8>? {
+  speed = @speed else return @connection.next()
+  var bytes = List<u8>()
+  :ok(size) = Net.read(@connection, edit bytes, speed / 10) else return none
+  _ = tasks.sleep(1s * size / speed)
+  bytes
 }
 
 pub fn gather(port: net.Port, site: Int, names: [Text]) -> List<Client> {
