@@ -11,11 +11,17 @@ Everyone types `join pagoda` (any word names a site), and then one of them types
 a pole's two ends, as in `a0 b1`. `help` lists the commands, and `rules` explains the game. There
 are no passwords, and nothing is saved.
 
-Sites are public. Anyone may join one that has room, with no limit on how often, and none is unlisted.
+Sites are public. Anyone may join one that has room, and none is unlisted. A site takes at most ten
+newcomers in any minute, counting each `join` and `hire`, whoever sent it. So a stranger can use up a
+site's newcomers, just as they can fill its places.
 
 To talk to the people at your site, type `say` and up to 200 plain ASCII characters, as in
-`say Good luck!`. Remarks aren't kept. If someone there is far behind on their news, you're asked to
-try again in a moment.
+`say Good luck!`. Remarks aren't kept. You may make five in any ten seconds. After that, or if
+someone there is far behind on their news, you're asked to try again in a moment.
+
+While you read at least 1,000 bytes a second, nothing that others type can disconnect you, or leave
+you over a minute behind on your news. The server can't tell a slower reader from one who has
+stopped.
 
 To play alone, or to fill a place, type `hire apprentice` or `hire master` at a site. An apprentice
 takes the most points that it can, and a master also weighs what it leaves the next builder. Each
@@ -87,8 +93,12 @@ when 2n - 3 useful poles join them (src/counting.stet).
   or leave, whatever the others do.
 - Nobody opens two games in a row at a site that has stayed open, unless the builder who was to begin
   the second left or was dismissed before its first pole.
-- A player who isn't at a site can join one just when it has room, has no game under way, and has no
-  builder with more than 32 KB in their outbox.
+- A player who isn't at a site can join one just when it has room, has no game under way, has no
+  builder with more than 32 KB in their outbox, and has some of its ten newcomers a minute left.
+- Each accepted join or hiring uses up one of those, even the join that opens the site, and nothing
+  else does. Using them up never stops anyone from moving, starting, dismissing or leaving.
+- The directory that `sites` reads has just the sites with room, in order of name, each with its
+  builders as they now stand. Making the answer from it is only tested.
 
 **Computer builders.**
 - Hiring is accepted from someone at a site just when a newcomer could join it, and puts a builder of
@@ -104,8 +114,11 @@ when 2n - 3 useful poles join them (src/counting.stet).
 **Talk.**
 - A line whose first word is `say` is never read as a move or another command. Tidying the remark,
   and refusing just those that are empty, too long or not plain, are only tested.
-- A remark that passes those checks is accepted just when its speaker is at a site, and it would
-  leave no outbox there with more than 32 KB. So it never overflows one.
+- A remark that passes those checks is accepted just when its speaker is at a site and has some of
+  their five remarks in ten seconds left, and it would leave no outbox there with more than 32 KB. So
+  it never overflows one.
+- A new connection has all five. Each of its own accepted remarks uses up one, and nothing else does.
+  Using them up never stops any other command.
 - It goes once into the outbox of each person then at that site, unless their connection is ending,
   and into nobody else's.
 - It's one line of printable ASCII: the speaker's name, " says: " and the remark.
@@ -119,9 +132,9 @@ when 2n - 3 useful poles join them (src/counting.stet).
   command and a time. They take on trust that Stet's `shared_state` keeps the players and sites
   unchanged from one command to the next.
 - They end at the outbox, and say nothing of the words in it, except for a remark's.
-- They don't say that news arrives in time, or that a player stays connected. A flood of remarks can
-  still cost a very slow reader the game: they may be disconnected, or dismissed before they see that
-  it's their turn. REVIEWS.md has the cases.
+- They don't say that news arrives in time, or that a player stays connected.
+- Remarks and newcomers are counted by Stet's `rate_limit.Window`. That each stops counting after
+  just ten seconds or a minute is only tested here.
 
 No rule of the game is left to a check at run time.
 
@@ -136,6 +149,10 @@ No rule of the game is left to a check at run time.
 - That there's always a move to play, and which reason a refusal gives.
 - That the other players' moves, comings and goings can't overflow a builder's outbox, which would
   disconnect them.
+- That the two limits keep a reader of 1,000 bytes a second connected, and within a minute of the
+  news. It's tried on random floods, on the worst that we could think of, and on real sockets.
+- That no command gets much slower with 3,000 sites open, and that a master moves in time while they
+  all ask for `sites` ten times a second.
 - How the other builders line up behind the one who is due when a game starts, and that a site which
   has closed remembers nothing.
 - That a computer builder does move within two seconds, whoever comes or goes, and with 50 sites
@@ -152,6 +169,7 @@ No rule of the game is left to a check at run time.
 | computer, autoplay | how a computer builder chooses, and the task that makes its moves |
 | picture, news | what builders are shown |
 | command, site, hall | what they can type, one group of builders, and the state that all share |
+| directory | the sorted tree that holds the list of sites |
 | talk, main | one connection, and the listener |
 | counting, hall_rules | the terms that the pebble game's claims and the hall's are written in |
 | proofs/ | lemmas |
