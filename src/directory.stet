@@ -18,7 +18,11 @@ spec fn Tree.entries(self) -> [Entry] {
   node.left.entries() + [node.entry.value] + node.right.entries()
 }
 
-pub spec fn Directory.entries(self) -> [Entry] { @root.entries() }
+pub spec fn Directory.entries(self) -> [Entry] {
+  opaque
+
+  @root.entries()
+}
 
 pub spec fn is_ascending(entries: [Entry]) -> Bool {
   every later in 0..entries.size {

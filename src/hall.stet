@@ -326,6 +326,15 @@ fn Hall.remove_from_site(edit self, edit tx: Tx, name: Text, site_name: Name, no
 
   if Name.of(name) is some(person) { @players.at_to_edit(person).site = none }
   @act_at_site(edit tx, site_name, site => site.leave(name, now))
+  spec was = (old @sites).at(site_name)
+  spec after = @sites.at(site_name)
+  prove after.is_after_leaving(was, name, now)
+  prove @keeps_players(old self, but: Name.of(name)) and @keeps_sites(old self, but: site_name)
+  prove after.people().is_empty()
+      != was.builders.any(other => other != name and Name.of(other) is not none) by {
+    one_is_left(was.builders, name, after.people())
+  }
+
   if @sites.at(site_name).people().is_empty() {
     @sites.remove(site_name)
     @open_sites.set(site_name, none)

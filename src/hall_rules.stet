@@ -296,3 +296,21 @@ spec fn Hall.has_told_just(self, before: Hall, names: [Name], message: Str) -> B
     }
   }
 }
+
+// A site has a person left just if it had one besides the builder who went.
+proof fn one_is_left(builders: [Text], gone: Text, people: [Name]) {
+  require every name: Name {
+    people.has(name) == builders.filter(other => other != gone).has(name)
+  }
+
+  claim people.is_empty() != builders.any(other => other != gone and Name.of(other) is not none)
+
+  if people.first() is some(person) {
+    prove people.has(person) and builders.has(person) and person != gone
+  }
+
+  if builders.first_where(other => other != gone and Name.of(other) is not none) is some(stayer)
+      and Name.of(stayer) is some(person) {
+    prove people.has(person)
+  }
+}
