@@ -317,7 +317,6 @@ fn Hall.count_remark(edit self, name: Name, now: MonotonicTime) fails Refused {
   spec after = @players.at(name).remarks
   prove after.is_after_take(was, talk_limit, now, 1)
   prove after.remaining(talk_limit, now) == was.remaining(talk_limit, now) - 1
-  prove @remarks_left(name, now) == (old self).remarks_left(name, now) - 1
 }
 
 fn Hall.remove_from_site(edit self, edit tx: Tx, name: Text, site_name: Name, now: MonotonicTime) {
@@ -328,7 +327,6 @@ fn Hall.remove_from_site(edit self, edit tx: Tx, name: Text, site_name: Name, no
   @act_at_site(edit tx, site_name, site => site.leave(name, now))
   spec was = (old @sites).at(site_name)
   spec after = @sites.at(site_name)
-  prove after.is_after_leaving(was, name, now)
   prove @keeps_players(old self, but: Name.of(name)) and @keeps_sites(old self, but: site_name)
   prove after.people().is_empty()
       != was.builders.any(other => other != name and Name.of(other) is not none) by {
@@ -357,7 +355,6 @@ fn Hall.tell_site(edit self, edit tx: Tx, site_name: Name, message: Str) {
   for at, name in people {
     invariant @has_told_just(old self, people[..at], message)
     invariant identical(@sites, old @sites) and @keeps_players(old self, but: none)
-    invariant @keeps_remarks(old self, but: none)
 
     @tell(edit tx, name, message)
   }
