@@ -197,6 +197,7 @@ fn Hall.hire(edit self, edit tx: Tx, name: Name, kind: Kind, now: MonotonicTime)
   site_name = @site_of(name)
   @check_backlog(@sites.at(site_name))
   @act_at_site(edit tx, site_name, site => site.hire(name, kind, now))
+  proof stays_in_order(old self, self, site_name)
 }
 
 // A site that has no room gives its own reason.
@@ -217,7 +218,9 @@ fn Hall.fire(edit self, edit tx: Tx, name: Name, who: Text, now: MonotonicTime) 
   claim succeeds == (old self).allows_firing(name, who)
   claim if fails { @keeps_all(old self) } else { @is_after_firing(old self, name, who, now) }
 
-  @act_at_site(edit tx, @site_of(name), site => site.fire(name, who, now))
+  site_name = @site_of(name)
+  @act_at_site(edit tx, site_name, site => site.fire(name, who, now))
+  proof stays_in_order(old self, self, site_name)
 }
 
 fn Hall.start(edit self, edit tx: Tx, name: Name, now: MonotonicTime) fails Refused {
@@ -268,6 +271,7 @@ pub fn Hall.lash_for_computer(
   prove was.allows_move(choice.turn.name, choice.pole)
   prove after.is_after_move(was, choice.turn.name, choice.pole, now)
   prove @keeps_players(old self, but: none) and @keeps_sites(old self, but: site_name)
+  proof stays_in_order(old self, self, site_name)
 }
 
 fn Hall.dismiss(edit self, edit tx: Tx, asker: Name, now: MonotonicTime) fails Refused {

@@ -314,3 +314,19 @@ proof fn one_is_left(builders: [Text], gone: Text, people: [Name]) {
     prove people.has(person)
   }
 }
+
+// A change to one site keeps the hall in order if no person comes or goes.
+proof fn stays_in_order(before: Hall, after: Hall, site_name: Name) {
+  require after.keeps_players(before, but: none), after.keeps_sites(before, but: site_name)
+  require before.sites.get(site_name) is some(was)
+    and after.sites.get(site_name) is some(site)
+    and every name: Name { site.builders.has(name) == was.builders.has(name) }
+  claim if before.is_in_order() { after.is_in_order() }
+
+  if before.is_in_order()
+      and before.sites.get(site_name) is some(was)
+      and was.builders.first_where(name => Name.of(name) is not none) is some(first)
+      and Name.of(first) is some(person) {
+    prove after.sites.get(site_name) is some(site) and site.builders.has(person)
+  }
+}
