@@ -227,7 +227,9 @@ fn Hall.start(edit self, edit tx: Tx, name: Name, now: MonotonicTime) fails Refu
   claim succeeds == (old self).allows_start(name)
   claim if fails { @keeps_all(old self) } else { @is_after_start(old self, name, now) }
 
-  @act_at_site(edit tx, @site_of(name), site => site.start(now))
+  site_name = @site_of(name)
+  @act_at_site(edit tx, site_name, site => site.start(now))
+  proof stays_in_order(old self, self, site_name)
 }
 
 fn Hall.lash(edit self, edit tx: Tx, name: Name, pole: Pole, now: MonotonicTime) fails Refused {
@@ -271,7 +273,6 @@ pub fn Hall.lash_for_computer(
   prove was.allows_move(choice.turn.name, choice.pole)
   prove after.is_after_move(was, choice.turn.name, choice.pole, now)
   prove @keeps_players(old self, but: none) and @keeps_sites(old self, but: site_name)
-  proof stays_in_order(old self, self, site_name)
 }
 
 fn Hall.dismiss(edit self, edit tx: Tx, asker: Name, now: MonotonicTime) fails Refused {
