@@ -1233,3 +1233,122 @@ test "the list of sites follows every change at once" with scenarios {
     expect send("dee", "sites") == "s03: p03, apprentice-1, apprentice-2\n{listed(4, 22)}"
   })
 }
+
+fn wait_until(time: MonotonicTime) { wait(time - Clock.monotonic()) }
+
+test "a person named master is no computer builder" with scenarios {
+  with_server(() => {
+    sign_in(["master"])
+    _ = send("master", "join pagoda")
+    expect send("master", "hire master")
+      == "master hired master-1. Builders here: master, master-1. Type start to play.\n"
+    near_misses = ["fire master", "fire master-", "fire master-01", "fire master-1x"]
+    for line in near_misses {
+      expect send("master", line) == "No computer builder here has that name.\n"
+    }
+
+    expect send("master", "start").ends_with("\nIt's master's turn.\n")
+    wait(3s)
+    expect receive("master") == ""
+    for line in near_misses { expect send("master", line) == under_way }
+  })
+}
+
+test "there's nobody to dismiss before a game or after it, and a newcomer sees how it ended"
+    with scenarios {
+  with_server(() => {
+    sign_in(["ann", "bob", "cy"])
+    for name in ["ann", "bob"] { _ = send(name, "join pagoda") }
+    _ = receive("ann")
+    expect send("ann", "dismiss") == "There's no game yet. Type start to play.\n"
+    _ = send("ann", "start")
+    _ = send("bob", "leave")
+    _ = send("cy", "join pagoda")
+    _ = receive("ann")
+    for name in ["ann", "cy"] {
+      expect send(name, "dismiss") == "The game is over. Type start to play again.\n"
+    }
+
+    board = send("cy", "board")
+    expect board == send("ann", "board")
+    expect board.contains("[B] bob 0 (left)\n") and not board.contains("cy")
+    expect board.ends_with(
+      "\nGame over. ann wins, as the last builder here. Type start to play again.\n"
+    )
+  })
+}
+
+test "the time that a staller has left is rounded up to whole seconds" with scenarios {
+  with_server(() => {
+    sign_in(["ann", "bob"])
+    for name in ["ann", "bob"] { _ = send(name, "join pagoda") }
+    began = Clock.monotonic()
+    _ = send("ann", "start")
+    _ = receive("bob")
+    wait_until(began + 298.5s)
+    expect send("bob", "dismiss") == "Give ann another 2 seconds.\n"
+    wait_until(began + 299.5s)
+    expect send("bob", "dismiss") == "Give ann another 1 second.\n"
+    wait_until(began + 300.5s)
+    expect send("bob", "dismiss").starts_with("bob dismissed ann for taking too long.\nann left.\n")
+    _ = receive("ann")
+    expect send("ann", "join pagoda")
+      == "ann joined. Builders here: bob, ann. Type start to play.\n"
+  })
+}
+
+test "a faulty `join` or move is told its own fault before it's told to join a site"
+    with scenarios {
+  with_server(() => {
+    sign_in(["ann"])
+    expect send("ann", "join") == "Say which site, as in: join pagoda\n"
+    expect send("ann", "join a!") == "A name is 1 to 16 letters or digits.\n"
+    expect send("ann", "join a b") == "That isn't a command. Type help for the list.\n"
+    expect send("ann", "lash a0") == "Name the pole's two ends, as in: lash a0 b1\n"
+    expect send("ann", "a0 a2") == "A pole joins two joints that are next to each other.\n"
+    expect send("ann", "a0 a1") == nowhere
+  })
+}
+
+test "sites are listed in lower case, and in order character by character" with scenarios {
+  with_server(() => {
+    sign_in(["ann", "bob", "cy", "dee"])
+    _ = send("ann", "join s2")
+    _ = send("bob", "join S10")
+    _ = send("cy", "join 9z")
+    _ = send("dee", "join s1")
+    expect send("ann", "sites") == "9z: cy\ns1: dee\ns10: bob\ns2: ann\n"
+  })
+}
+
+test "nothing that's sent after `quit` is obeyed" with scenarios {
+  with_server(() => {
+    _ = start_game("pagoda", ["ann", "bob"])
+    reply = write_bytes("ann", "quit\na0 a1\nsay bye\n", 1s)
+    expect reply.bytes() == "Goodbye.\n".bytes and reply.is_closed()
+    heard = receive("bob")
+    expect heard.starts_with("ann left.\n") and heard.contains("Freedom left: 60\n")
+    expect heard.ends_with("bob wins, as the last builder here. Type start to play again.\n")
+    expect not heard.contains("lashed") and not heard.contains("says")
+  })
+}
+
+test "hearing news doesn't break an hour's silence, but a blank line does" with scenarios {
+  with_server(() => {
+    sign_in(["ann", "bob"])
+    for name in ["ann", "bob"] { _ = send(name, "join pagoda") }
+    began = Clock.monotonic()
+    _ = receive("ann")
+    wait_until(began + 30m)
+    expect send("ann", "say hi") == "ann says: hi\n" and receive("bob") == "ann says: hi\n"
+    wait_until(began + 59m)
+    expect receive("bob") == "" and receive("ann") == ""
+    wait_until(began + 61m)
+    expect receive("bob") == "You've been silent for an hour. Goodbye.\n"
+    expect receive("ann") == "bob left.\n"
+    wait_until(began + 80m)
+    expect send("ann", "") == ""
+    wait_until(began + 120m)
+    expect send("ann", "sites") == "pagoda: ann\n"
+  })
+}
