@@ -10,21 +10,22 @@ pub const max_builders = 4
 // A builder's place in the order of play.
 pub type Seat = Int where 0 <= it < max_builders
 
-pub data Builder { name: Text, has_left: Bool = false }
+// A builder who began the game. One who leaves keeps their seat and their joints.
+pub data Entrant { name: Text, has_left: Bool = false }
 
 const bare_ground: Scaffold = Scaffold()
 
 pub type Game {
-  pub readonly builders: List<Builder>,
+  pub readonly entrants: List<Entrant>,
   pub readonly turn: Seat = 0,
   pub readonly scaffold: Scaffold = bare_ground,
   pub readonly owners: [Seat?; joint_count] = [none; joint_count],
 }
-  claim min_builders <= @builders.size <= max_builders and @turn < @builders.size
+  claim min_builders <= @entrants.size <= max_builders and @turn < @entrants.size
 
   // The game never waits for someone who has left.
-  claim if @builders[@turn].has_left {
-    every builder in @builders { builder.has_left }
+  claim if @entrants[@turn].has_left {
+    every entrant in @entrants { entrant.has_left }
   }
 
   // The joints that have an owner are just those that are fixed above the ground.
@@ -33,7 +34,7 @@ pub type Game {
   }
 
   claim every joint: Joint {
-    if @owners[joint] is some(owner) { owner < @builders.size }
+    if @owners[joint] is some(owner) { owner < @entrants.size }
   }
 
   // A captured joint never changes hands.
@@ -45,23 +46,23 @@ pub type Game {
 
 pub fn Game.new(names: [Text]) -> Game {
   require min_builders <= names.size <= max_builders
-  claim result.builders == names.map(name => Builder { name }) and result.turn == 0
+  claim result.entrants == names.map(name => Entrant { name }) and result.turn == 0
   claim result.scaffold.poles.is_empty() and every joint: Joint { result.owners[joint] is none }
 
-  Game { builders: names.map(name => Builder { name }) }
+  Game { entrants: names.map(name => Entrant { name }) }
 }
 
 // A game goes on while the top level sways and two builders are present.
 pub fn Game.is_over(self) -> Bool {
-  claim result == (@scaffold.has_fixed_level(top_level) or not has_rivals(@builders))
+  claim result == (@scaffold.has_fixed_level(top_level) or not has_rivals(@entrants))
 
-  @scaffold.is_topped_out() or @builders.count(builder => not builder.has_left) < min_builders
+  @scaffold.is_topped_out() or @entrants.count(entrant => not entrant.has_left) < min_builders
 }
 
-pub spec fn has_rivals(builders: [Builder]) -> Bool {
-  any later in 0..builders.size {
+pub spec fn has_rivals(entrants: [Entrant]) -> Bool {
+  any later in 0..entrants.size {
     any earlier in 0..later {
-      not builders[earlier].has_left and not builders[later].has_left
+      not entrants[earlier].has_left and not entrants[later].has_left
     }
   }
 }
@@ -108,9 +109,9 @@ pub spec fn Move.tells(self, before: Game, after: Game, seat: Seat) -> Bool {
 
 // Whether the builder in `seat` has lashed this pole, got what it fixed, and passed the turn on.
 pub spec fn Game.is_after_move(self, before: Game, seat: Seat, pole: Pole) -> Bool {
-  @builders == before.builders
+  @entrants == before.entrants
     and @turn != seat
-    and is_next(@builders, seat, @turn)
+    and is_next(@entrants, seat, @turn)
     and (every each: Pole {
       @scaffold.poles.has(each) == (each == pole or before.scaffold.poles.has(each))
     })
@@ -156,7 +157,7 @@ pub fn Game.lash(edit self, seat: Seat, pole: Pole) -> Move fails Refusal {
   }
 
   @scaffold = grown
-  @turn = next_seat(@builders, @turn)
+  @turn = next_seat(@entrants, @turn)
   prove every joint: Joint {
     (@owners[joint] != (old @owners)[joint])
       == (@scaffold.is_fixed(joint) and not (old @scaffold).is_fixed(joint))
@@ -180,23 +181,23 @@ pub fn Game.lash(edit self, seat: Seat, pole: Pole) -> Move fails Refusal {
 
 // Whether the builder in `seat` has left, and nothing else has changed but a turn that was theirs.
 pub spec fn Game.is_after_leaving(self, before: Game, seat: Seat) -> Bool {
-  seat < before.builders.size
+  seat < before.entrants.size
     and @owners == before.owners
     and identical(@scaffold, before.scaffold)
-    and @builders == before.builders.with_item_at(seat, Builder {
-      name: before.builders[seat].name,
+    and @entrants == before.entrants.with_item_at(seat, Entrant {
+      name: before.entrants[seat].name,
       has_left: true,
     })
-    and if seat == before.turn { is_next(@builders, seat, @turn) } else { @turn == before.turn }
+    and if seat == before.turn { is_next(@entrants, seat, @turn) } else { @turn == before.turn }
 }
 
 // The builder keeps their joints, but has no more turns and can't win.
 pub fn Game.leave(edit self, seat: Seat) {
-  require seat < @builders.size
+  require seat < @entrants.size
   claim @is_after_leaving(old self, seat)
 
-  @builders[seat].has_left = true
-  if seat == @turn { @turn = next_seat(@builders, @turn) }
+  @entrants[seat].has_left = true
+  if seat == @turn { @turn = next_seat(@entrants, @turn) }
 }
 
 // How many seats are passed over in going round from one to another.
@@ -205,34 +206,34 @@ spec fn seats_between(count: Int, from: Int, to: Int) -> Int {
 }
 
 // Whether `next` is the first builder after `seat` who is present, if any is.
-pub spec fn is_next(builders: [Builder], seat: Seat, next: Seat) -> Bool {
-  next < builders.size and every other, builder in builders {
-    builder.has_left
-      or (not builders[next].has_left
-        and seats_between(builders.size, seat, next) <= seats_between(builders.size, seat, other))
+pub spec fn is_next(entrants: [Entrant], seat: Seat, next: Seat) -> Bool {
+  next < entrants.size and every other, entrant in entrants {
+    entrant.has_left
+      or (not entrants[next].has_left
+        and seats_between(entrants.size, seat, next) <= seats_between(entrants.size, seat, other))
   }
 }
 
 // Returns the next builder who hasn't left, or `seat` if there's no other.
-fn next_seat(builders: [Builder], seat: Seat) -> Seat {
-  require seat < builders.size <= max_builders
-  claim is_next(builders, seat, result)
+fn next_seat(entrants: [Entrant], seat: Seat) -> Seat {
+  require seat < entrants.size <= max_builders
+  claim is_next(entrants, seat, result)
 
-  for later in seat + 1..builders.size {
-    if not builders[later].has_left { return later }
+  for later in seat + 1..entrants.size {
+    if not entrants[later].has_left { return later }
   }
 
   for earlier in 0..seat {
-    if not builders[earlier].has_left { return earlier }
+    if not entrants[earlier].has_left { return earlier }
   }
 
   seat
 }
 
-pub fn Game.seats(self) -> List<Seat> { List.filled_by(@builders.size, at => Seat(at)) }
+pub fn Game.seats(self) -> List<Seat> { List.filled_by(@entrants.size, at => Seat(at)) }
 
 pub spec fn Game.is_present(self, seat: Seat) -> Bool {
-  seat < @builders.size and not @builders[seat].has_left
+  seat < @entrants.size and not @entrants[seat].has_left
 }
 
 // Returns the builders with the best score, among those who haven't left.
@@ -243,6 +244,6 @@ pub fn Game.leaders(self) -> List<Seat> {
         and every other: Seat { not @is_present(other) or @score(other) <= @score(seat) })
   }
 
-  present = @seats().filter(seat => not @builders[seat].has_left)
+  present = @seats().filter(seat => not @entrants[seat].has_left)
   present.filter(seat => present.all(other => @score(other) <= @score(seat)))
 }

@@ -60,4 +60,4 @@ pub fn of_refusal(game: Game, refusal: Refusal) -> Text {
   }
 }
 
-fn name_at(game: Game, seat: Seat) -> Str { game.builders[seat].name }
+fn name_at(game: Game, seat: Seat) -> Str { game.entrants[seat].name }

@@ -32,8 +32,8 @@ pub fn draw(game: Game) -> Text {
 
 fn side_notes(game: Game) -> List<Text> {
   var notes = game.seats().map(seat => {
-    builder = game.builders[seat]
-    "[{seat_letter(seat)}] {builder.name} {game.score(seat)}{if builder.has_left { " (left)" } else { "" }}"
+    entrant = game.entrants[seat]
+    "[{seat_letter(seat)}] {entrant.name} {game.score(seat)}{if entrant.has_left { " (left)" } else { "" }}"
   })
 
   notes.push("Freedom left: {game.scaffold.freedom()}")

@@ -5,7 +5,7 @@ part proofs/site
 import rate_limit { Window, WindowLimit }
 import ./command { Name, Refused, refused }
 import ./computer { Choice, Kind, Turn }
-import ./game { Builder, Game, Move, Seat, max_builders, min_builders }
+import ./game { Entrant, Game, Move, Seat, max_builders, min_builders }
 import ./grid { Pole }
 import ./news
 import ./scaffold
@@ -34,22 +34,22 @@ pub type Site {
   claim every name in @builders { is_person(name) != is_computer(name) }
 
   // The builders at the site are just those who are still in its game, until that ends.
-  claim if @game is some(game) { game.builders.all_distinct(builder => builder.name) }
+  claim if @game is some(game) { game.entrants.all_distinct(entrant => entrant.name) }
   claim if @game is some(game) and not game.is_over() {
-    (every builder in game.builders {
-      builder.has_left == not @builders.any(name => name == builder.name)
+    (every entrant in game.entrants {
+      entrant.has_left == not @builders.any(name => name == entrant.name)
     })
       and every name in @builders {
-        any builder in game.builders { builder.name == name }
+        any entrant in game.entrants { entrant.name == name }
       }
   }
 
   // Until the first pole, the builders stand in the order of their seats, and the turn is with the
   // one at the front. The first seat isn't the last opener's.
   claim if @game is some(game) and not game.is_over() and game.scaffold.poles.is_empty() {
-    @builders == names_present(game.builders)
-      and (every seat in 0..game.turn { game.builders[seat].has_left })
-      and game.builders[0].name != @last_opener
+    @builders == names_present(game.entrants)
+      and (every seat in 0..game.turn { game.entrants[seat].has_left })
+      and game.entrants[0].name != @last_opener
   }
 
   // Only a pole changes who opened last.
@@ -73,13 +73,13 @@ pub fn Site.new(now: MonotonicTime) -> Site { Site { turn_began: now } }
 
 // Whether a game is under way, and waiting for this builder.
 pub spec fn Site.is_turn_of(self, name: Text) -> Bool {
-  @game is some(game) and not game.is_over() and game.builders[game.turn].name == name
+  @game is some(game) and not game.is_over() and game.entrants[game.turn].name == name
 }
 
 fn Site.is_playing(self) -> Bool { @game is some(game) and not game.is_over() }
 
-spec fn names_present(builders: [Builder]) -> [Text] {
-  builders.filter(builder => not builder.has_left).map(builder => builder.name)
+spec fn names_present(entrants: [Entrant]) -> [Text] {
+  entrants.filter(entrant => not entrant.has_left).map(entrant => entrant.name)
 }
 
 spec fn Site.awaits_first_pole(self) -> Bool {
@@ -173,7 +173,7 @@ pub spec fn Site.is_after_leaving(self, before: Site, name: Text, now: Monotonic
     and @turn_began == (if before.is_turn_of(name) { now } else { before.turn_began })
     and if before.game is some(was) and not was.is_over() {
       @game is some(game) and any seat: Seat {
-        game.is_after_leaving(was, seat) and was.builders[seat].name == name
+        game.is_after_leaving(was, seat) and was.entrants[seat].name == name
       }
     } else {
       identical(@game, before.game)
@@ -189,9 +189,9 @@ pub fn Site.leave(edit self, name: Text, now: MonotonicTime) -> Text {
   if edit @game is some(game) and not game.is_over() {
     seat = seat_of(game, name)
     if seat == game.turn { @turn_began = now }
-    spec seated = game.builders
+    spec seated = game.entrants
     game.leave(seat)
-    proof leaving_keeps_the_order(old @builders, seated, game.builders, name)
+    proof leaving_keeps_the_order(old @builders, seated, game.entrants, name)
     return "{name} left.\n{news.of_position(game)}"
   }
 
@@ -227,7 +227,7 @@ pub spec fn Site.is_after_start(self, before: Site, now: MonotonicTime) -> Bool 
     and @turn_began == now
     and @game is some(game)
     and game.turn == 0
-    and game.builders.map(each => each.name) == @builders
+    and game.entrants.map(each => each.name) == @builders
     and game.scaffold.poles.is_empty()
 }
 
@@ -266,7 +266,7 @@ pub spec fn Site.is_after_move(
     and @turn_began == now
     and before.game is some(was)
     and @game is some(game)
-    and was.builders[was.turn].name == name
+    and was.entrants[was.turn].name == name
     and game.is_after_move(was, was.turn, pole)
 }
 
@@ -284,14 +284,14 @@ pub fn Site.lash(edit self, name: Text, pole: Pole, now: MonotonicTime) -> Text 
 
   // Nobody opens twice in a row, unless the builder who was to begin has left.
   claim if succeeds and (old self).awaits_first_pole() and name == old @last_opener {
-    @game is some(game) and game.builders[0].has_left
+    @game is some(game) and game.entrants[0].has_left
   }
 
   edit game = @game else fail no_game_yet()
 
   // Someone who joined after the last game has no seat in it.
   if game.is_over() { fail refused(news.of_refusal(game, :game_over)) }
-  proof first_present(game.builders, game.turn)
+  proof first_present(game.entrants, game.turn)
   is_first_pole = game.scaffold.poles.is_empty()
   move = game.lash(seat_of(game, name), pole) catch refusal {
     fail refused(news.of_refusal(game, refusal))
@@ -306,7 +306,7 @@ pub fn Site.lash(edit self, name: Text, pole: Pole, now: MonotonicTime) -> Text 
 pub spec fn Site.has_awaited_computer(self, wait: Duration, now: MonotonicTime) -> Bool {
   @game is some(game)
     and not game.is_over()
-    and not is_person(game.builders[game.turn].name)
+    and not is_person(game.entrants[game.turn].name)
     and now - @turn_began >= wait
 }
 
@@ -335,7 +335,7 @@ pub fn Site.computer_turn(self, now: MonotonicTime) -> Turn? {
   claim if @has_awaited_computer(1100ms, now) { result is not none }
 
   game = try @game
-  name = game.builders[game.turn].name
+  name = game.entrants[game.turn].name
   kind = try computer.kind_of(name)
   if game.is_over() or now - @turn_began < computer_pause { return none }
   Turn { name, kind, scaffold: game.scaffold }
@@ -354,7 +354,7 @@ pub fn Site.staller(self, asker: Name, now: MonotonicTime) -> Text fails Refused
 
   game = @game else fail no_game_yet()
   if game.is_over() { fail refused(news.of_refusal(game, :game_over)) }
-  name = game.builders[game.turn].name
+  name = game.entrants[game.turn].name
   if name == asker { fail refused("It's your own turn.") }
   time_left = command.patience - (now - @turn_began)
   if time_left > 0s {
@@ -373,8 +373,8 @@ fn game_under_way() -> Refused { refused("A game is under way at that site.") }
 fn no_game_yet() -> Refused { refused("There's no game yet. Type start to play.") }
 
 fn seat_of(game: Game, name: Text) -> Seat {
-  claim result < game.builders.size and game.builders[result].name == name
+  claim result < game.entrants.size and game.entrants[result].name == name
 
-  game.seats().first_where(seat => game.builders[seat].name == name)
+  game.seats().first_where(seat => game.entrants[seat].name == name)
     else panic("nobody joins a site during a game")
 }

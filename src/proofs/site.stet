@@ -8,7 +8,7 @@ proof fn first_stays_first(names: [Text], gone: Text, opener: Text?) {
 }
 
 // Taking a builder out of both the line and the game leaves the two in the same order.
-proof fn leaving_keeps_the_order(names: [Text], before: [Builder], after: [Builder], gone: Text) {
+proof fn leaving_keeps_the_order(names: [Text], before: [Entrant], after: [Entrant], gone: Text) {
   require after.size == before.size
   require every seat, was in before {
     after[seat].name == was.name and after[seat].has_left == (was.has_left or was.name == gone)
@@ -30,10 +30,10 @@ proof fn leaving_keeps_the_order(names: [Text], before: [Builder], after: [Build
 }
 
 // The first seat that's still taken belongs to the builder at the front.
-proof fn first_present(builders: [Builder], seat: Seat) {
-  require seat < builders.size
-  claim if not builders[seat].has_left
-      and (every earlier in 0..seat { builders[earlier].has_left }) {
-    names_present(builders).first() == builders[seat].name
+proof fn first_present(entrants: [Entrant], seat: Seat) {
+  require seat < entrants.size
+  claim if not entrants[seat].has_left
+      and (every earlier in 0..seat { entrants[earlier].has_left }) {
+    names_present(entrants).first() == entrants[seat].name
   }
 }
