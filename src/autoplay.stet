@@ -3,9 +3,9 @@
 import cores
 import shared_state
 import tasks
-import ./command { Name }
 import ./computer { Turn }
 import ./hall { SharedHall }
+import ./naming { Name }
 
 const check_interval = 100ms
 

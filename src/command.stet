@@ -1,21 +1,7 @@
 // What a player can type. Case matters only in a remark, and the space around words never does.
 import ./computer { Kind }
 import ./grid { Joint, Pole }
-
-pub const max_name_size = 16
-
-// Other players see a name, so it has nothing that could pass for the server's own words or act on
-// their terminals.
-pub type Name = Text
-  where 1 <= it.size <= max_name_size and it.bytes.all(byte => byte is 'a'..='z' | '0'..='9')
-
-pub const name_rule = "A name is 1 to {max_name_size} letters or digits."
-
-pub fn parse_name(line: Str) -> Name? { Name.of(line.trim().lower_ascii()) }
-
-expect parse_name(" Ann2 ") == "ann2"
-expect parse_name("a".repeat(16)) is not none
-expect parse_name(each("", "ann lee", "ann\u{1b}", "zoë", "a".repeat(17))) is none
+import ./naming { Name }
 
 const max_remark_size = 200
 const blanks = ascii_set(" \t")
@@ -77,7 +63,7 @@ pub fn parse(line: Str) -> Command fails Refused {
     [] => :blank
     ["sites"] => :sites
     ["join"] => fail refused("Say which site, as in: join pagoda")
-    ["join", site] => :join(parse_name(site) else fail refused(name_rule))
+    ["join", site] => :join(naming.parse_name(site) else fail refused(naming.name_rule))
     ["leave"] => :leave
     ["hire", word] if Kind.from_name(word) is some(kind) => :hire(kind)
     ["hire", ..] => fail refused("Say which, as in: hire apprentice, or: hire master")

@@ -1,7 +1,7 @@
 // Lines of text in the order of their keys. It's a balanced tree whose copies share their nodes, so
 // it's quick to copy, change or read the start of, however large it is. shared_state copies it for
 // every change, which rules out a SortedMap, and its own tables have no order.
-import ./command { Name }
+import ./naming { Name }
 
 pub data Entry { key: Name, line: Text }
 

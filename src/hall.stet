@@ -5,10 +5,11 @@ part hall_rules
 import rate_limit { Window, WindowLimit }
 import shared_state { SharedState, Table, Tx, Visitor }
 import tasks
-import ./command { Command, Name, Refused, Remark, refused }
+import ./command { Command, Refused, Remark, refused }
 import ./computer { Choice, Kind, Turn }
 import ./directory { Directory, Entry }
 import ./grid { Pole }
+import ./naming { Name }
 import ./news
 import ./site { Site }
 

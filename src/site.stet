@@ -3,10 +3,11 @@
 part proofs/site
 
 import rate_limit { Window, WindowLimit }
-import ./command { Name, Refused, refused }
+import ./command { Refused, refused }
 import ./computer { Choice, Kind, Turn }
 import ./game { Entrant, Game, Move, Seat, max_builders, min_builders }
 import ./grid { Pole }
+import ./naming { Name }
 import ./news
 import ./scaffold
 

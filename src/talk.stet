@@ -4,8 +4,9 @@ import net
 import shared_state
 import tasks
 import server/listener
-import ./command { Name }
+import ./command
 import ./hall { SharedHall }
+import ./naming { Name }
 
 const max_line_size = 4096
 
@@ -59,8 +60,8 @@ fn obey(name: Name, line: Str) {
 fn sign_in(edit connection: listener.Connection) -> Presence {
   loop {
     connection.mark_idle()
-    name = command.parse_name(connection.read_line(max_line_size).utf8_lossy()) else {
-      connection.send("{command.name_rule} What's your name?\n")
+    name = naming.parse_name(connection.read_line(max_line_size).utf8_lossy()) else {
+      connection.send("{naming.name_rule} What's your name?\n")
       continue
     }
 
