@@ -1,5 +1,5 @@
 // What a player can type. Case matters only in a remark, and the space around words never does.
-import ./computer { Kind }
+import ./builder { Kind }
 import ./grid { Joint, Pole }
 import ./naming { Name }
 

@@ -1,33 +1,11 @@
-// The two kinds of computer builder: what they're called, and how each chooses its pole.
+// How each kind of computer builder chooses its pole.
 part proofs/computer
 
 import random
+import ./builder { Computer, Kind }
 import ./game { points_for }
 import ./grid { Pole, level_of, top_level }
 import ./scaffold { Scaffold }
-
-pub type Kind = apprentice | master
-
-// A person's name has no hyphen, so the name alone says whether a builder is a computer.
-pub fn kind_of(name: Str) -> Kind? {
-  claim if result is not none { name.has('-') }
-
-  if name.starts_with("apprentice-") { return :apprentice }
-  if name.starts_with("master-") { :master } else { none }
-}
-
-expect kind_of("master-2") == :master and kind_of("apprentice-1") == :apprentice
-expect kind_of(each("master", "master1", "ann")) is none
-
-pub fn Kind.free_name(self, taken: [Text]) -> Text {
-  claim not taken.has(result) and kind_of(result) == self
-
-  var number = 1
-  while taken.has("{@name}-{number}") { number += 1 }
-  "{@name}-{number}"
-}
-
-expect Kind.master.free_name(["master-3", "apprentice-2", "master-1"]) == "master-2"
 
 // The most that any of these poles that fits would capture.
 spec fn most_points(scaffold: Scaffold, poles: [Pole]) -> Int {
@@ -52,11 +30,11 @@ pub spec fn is_best(kind: Kind, scaffold: Scaffold, pole: Pole) -> Bool {
 }
 
 // A move that a computer builder has to make.
-pub data Turn { name: Text, kind: Kind, scaffold: Scaffold }
+pub data Turn { mover: Computer, scaffold: Scaffold }
 
 // Only `choose` makes one of these.
 pub type Choice { pub readonly turn: Turn, pub readonly pole: Pole }
-  claim is_best(@turn.kind, @turn.scaffold, @pole)
+  claim is_best(@turn.mover.kind, @turn.scaffold, @pole)
 
 pub fn Turn.choose(self, seed: Int) -> Choice {
   claim identical(result.turn, self)
@@ -64,7 +42,7 @@ pub fn Turn.choose(self, seed: Int) -> Choice {
   var rng = random.new(seed), order = copy grid.all_poles
   rng.shuffle(edit order)
   prove every pole: Pole { order.has(pole) }
-  Choice { turn: self, pole: best_pole(@kind, @scaffold, order) }
+  Choice { turn: self, pole: best_pole(@mover.kind, @scaffold, order) }
 }
 
 // Returns the first pole in `order` that's as good as any, by this kind's measure. So if the order

@@ -3,7 +3,7 @@ import ./referee { Referee }
 
 // Counts how often each pole is chosen, in this many tries.
 fn tally(kind: Kind, scaffold: Scaffold, tries: Int) -> Map<Pole, Int> {
-  turn = Turn { name: kind.free_name([]), kind, scaffold }
+  turn = Turn { mover: kind.first_free([]), scaffold }
   var counts = Map<Pole, Int>()
   for seed in 0..tries { counts.increment(turn.choose(seed).pole) }
   counts

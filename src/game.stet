@@ -1,6 +1,7 @@
 // One game: whose turn it is, who has captured what, and who has won.
 part proofs/game
 
+import ./builder { Builder }
 import ./grid { Joint, Pole, joint_count, level_of, top_level }
 import ./scaffold { Misfit, Scaffold }
 
@@ -11,7 +12,7 @@ pub const max_builders = 4
 pub type Seat = Int where 0 <= it < max_builders
 
 // A builder who began the game. One who leaves keeps their seat and their joints.
-pub data Entrant { name: Text, has_left: Bool = false }
+pub data Entrant { builder: Builder, has_left: Bool = false }
 
 const bare_ground: Scaffold = Scaffold()
 
@@ -44,12 +45,12 @@ pub type Game {
     }
   }
 
-pub fn Game.new(names: [Text]) -> Game {
-  require min_builders <= names.size <= max_builders
-  claim result.entrants == names.map(name => Entrant { name }) and result.turn == 0
+pub fn Game.new(builders: [Builder]) -> Game {
+  require min_builders <= builders.size <= max_builders
+  claim result.entrants == builders.map(builder => Entrant { builder }) and result.turn == 0
   claim result.scaffold.poles.is_empty() and every joint: Joint { result.owners[joint] is none }
 
-  Game { entrants: names.map(name => Entrant { name }) }
+  Game { entrants: builders.map(builder => Entrant { builder }) }
 }
 
 // A game goes on while the top level sways and two builders are present.
@@ -185,7 +186,7 @@ pub spec fn Game.is_after_leaving(self, before: Game, seat: Seat) -> Bool {
     and @owners == before.owners
     and identical(@scaffold, before.scaffold)
     and @entrants == before.entrants.with_item_at(seat, Entrant {
-      name: before.entrants[seat].name,
+      builder: before.entrants[seat].builder,
       has_left: true,
     })
     and if seat == before.turn { is_next(@entrants, seat, @turn) } else { @turn == before.turn }

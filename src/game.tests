@@ -1,5 +1,5 @@
 import random
-import ./helpers { game_after, names_of, pole_of }
+import ./helpers { game_after, names_of, people, pole_of }
 import ./mechanics
 
 test "one brace captures every joint that it fixes, each for its height" {
@@ -43,7 +43,7 @@ test "turns skip those who left, and the last builder wins whatever the score" {
 test "a random game reaches the top, and is scored as the mechanics say" (seed: u32) {
   var rng = random.new(seed)
   builder_count = rng.between(2, 4)
-  var game = Game(List.filled_by(builder_count, at => "builder{at}"))
+  var game = Game(people(List.filled_by(builder_count, at => "builder{at}")))
   var poles = List<Pole>(), scores = List.filled(builder_count, 0)
   var before = mechanics.motion_of(poles)
   while not before.is_fixed[30..].has(true) {

@@ -5,8 +5,9 @@ part hall_rules
 import rate_limit { Window, WindowLimit }
 import shared_state { SharedState, Table, Tx, Visitor }
 import tasks
+import ./builder { Builder, Kind }
 import ./command { Command, Refused, Remark, refused }
-import ./computer { Choice, Kind, Turn }
+import ./computer { Choice, Turn }
 import ./directory { Directory, Entry }
 import ./grid { Pole }
 import ./naming { Name }
@@ -88,13 +89,13 @@ pub fn Hall.arrive(edit self, edit tx: Tx, name: Name) -> Bool {
 pub fn Hall.depart(edit self, edit tx: Tx, name: Name, now: MonotonicTime) {
   claim not @players.has(name)
   claim if (old self).site_name_of(name) is some(site_name) {
-    @is_after_leaving(old self, name, site_name, now)
+    @is_after_leaving(old self, :person(name), site_name, now)
   } else {
     @keeps_sites(old self, but: none) and @keeps_players(old self, but: name)
   }
 
   if @players.get(name)?.site is some(site_name) {
-    @remove_from_site(edit tx, name, site_name, now)
+    @remove_from_site(edit tx, :person(name), site_name, now)
   }
 
   @players.remove(name)
@@ -118,7 +119,8 @@ pub fn Hall.obey(edit self, edit tx: Tx, name: Name, order: Command, now: Monoto
     :join(site_name) => succeeds == (old self).allows_joining(name, site_name, now)
       and (fails or @is_after_joining(old self, name, site_name, now))
     :leave => succeeds == (here is not none)
-      and (fails or (here is some(site_name) and @is_after_leaving(old self, name, site_name, now)))
+      and (fails
+        or (here is some(site_name) and @is_after_leaving(old self, :person(name), site_name, now)))
     :hire(kind) => succeeds == (old self).allows_hiring(name, now)
       and (fails or @is_after_hiring(old self, name, kind, now))
     :fire(who) => succeeds == (old self).allows_firing(name, who)
@@ -140,7 +142,7 @@ pub fn Hall.obey(edit self, edit tx: Tx, name: Name, order: Command, now: Monoto
     :join(site_name) => @join(edit tx, name, site_name, now)
     :leave => {
       site_name = @site_of(name)
-      @remove_from_site(edit tx, name, site_name, now)
+      @remove_from_site(edit tx, :person(name), site_name, now)
       @tell(edit tx, name, "You left {site_name}.")
     }
     :hire(kind) => @hire(edit tx, name, kind, now)
@@ -176,7 +178,7 @@ fn Hall.site_list(self) -> Text {
 
 // Returns the line that `sites` shows for a site, if it has room.
 fn listing_of(site_name: Name, site: Site) -> Text? {
-  if site.has_room() { "{site_name}: {site.builders.join(", ")}" } else { none }
+  if site.has_room() { "{site_name}: {site.roster()}" } else { none }
 }
 
 fn Hall.join(edit self, edit tx: Tx, name: Name, site_name: Name, now: MonotonicTime)
@@ -237,7 +239,7 @@ fn Hall.lash(edit self, edit tx: Tx, name: Name, pole: Pole, now: MonotonicTime)
   claim succeeds == (old self).allows_move(name, pole)
   claim if fails { @keeps_all(old self) } else { @is_after_move(old self, name, pole, now) }
 
-  @act_at_site(edit tx, @site_of(name), site => site.lash(name, pole, now))
+  @act_at_site(edit tx, @site_of(name), site => site.lash(:person(name), pole, now))
 }
 
 // Returns each computer builder's move that's due, with the name of its site.
@@ -263,16 +265,20 @@ pub fn Hall.lash_for_computer(
   }
 
   if @sites.get(site_name)?.computer_turn(now) != choice.turn { return }
-  @act_at_site(edit tx, site_name, site => site.lash(choice.turn.name, choice.pole, now)) catch _ {
+  @act_at_site(
+    edit tx,
+    site_name,
+    site => site.lash(:computer(choice.turn.mover), choice.pole, now),
+  ) catch _ {
     panic("a computer builder's pole always fits")
   }
 
   spec was = (old @sites).at(site_name)
   spec after = @sites.at(site_name)
   prove was.is_at(choice.turn) and was.has_awaited_computer(1s, now)
-  prove computer.is_best(choice.turn.kind, choice.turn.scaffold, choice.pole)
-  prove was.allows_move(choice.turn.name, choice.pole)
-  prove after.is_after_move(was, choice.turn.name, choice.pole, now)
+  prove computer.is_best(choice.turn.mover.kind, choice.turn.scaffold, choice.pole)
+  prove was.allows_move(:computer(choice.turn.mover), choice.pole)
+  prove after.is_after_move(was, :computer(choice.turn.mover), choice.pole, now)
   prove @keeps_players(old self, but: none) and @keeps_sites(old self, but: site_name)
 }
 
@@ -325,18 +331,25 @@ fn Hall.count_remark(edit self, name: Name, now: MonotonicTime) fails Refused {
   prove after.remaining(talk_limit, now) == was.remaining(talk_limit, now) - 1
 }
 
-fn Hall.remove_from_site(edit self, edit tx: Tx, name: Text, site_name: Name, now: MonotonicTime) {
-  claim @is_after_leaving(old self, name, site_name, now)
-  claim if Name.of(name) is some(person) { @players.has(person) }
+fn Hall.remove_from_site(
+  edit self,
+  edit tx: Tx,
+  builder: Builder,
+  site_name: Name,
+  now: MonotonicTime,
+) {
+  claim @is_after_leaving(old self, builder, site_name, now)
+  claim if builder is :person(name) { @players.has(name) }
 
-  if Name.of(name) is some(person) { @players.at_to_edit(person).site = none }
-  @act_at_site(edit tx, site_name, site => site.leave(name, now))
+  if builder is :person(name) { @players.at_to_edit(name).site = none }
+  @act_at_site(edit tx, site_name, site => site.leave(builder, now))
   spec was = (old @sites).at(site_name)
   spec after = @sites.at(site_name)
-  prove @keeps_players(old self, but: Name.of(name)) and @keeps_sites(old self, but: site_name)
+  prove @keeps_players(old self, but: builder.as_person())
+    and @keeps_sites(old self, but: site_name)
   prove after.people().is_empty()
-      != was.builders.any(other => other != name and Name.of(other) is not none) by {
-    one_is_left(was.builders, name, after.people())
+      != was.builders.any(other => other != builder and other is :person(_)) by {
+    one_is_left(was.builders, builder, after.people())
   }
 
   if @sites.at(site_name).people().is_empty() {

@@ -1,6 +1,8 @@
 import ./grid { Pole }
 import ./helpers { pole_of, poles_of, tower }
 
+fn names_at(site: Site) -> List<Text> { site.builders.map(builder => builder.text()) }
+
 test "an outbox that isn't emptied stops growing, and ends the connection" {
   var state = Hall {}, tx = Tx.for_test()
   expect state.arrive(edit tx, "ann")
@@ -31,7 +33,7 @@ test "nobody joins a site or is hired while a builder there is more than 32 KB b
 
   _ = state.take_outbox("ann")
   state.obey(edit tx, "cy", :join("pagoda"), now)
-  expect state.sites.at("pagoda").builders == ["ann", "bob", "cy"]
+  expect names_at(state.sites.at("pagoda")) == ["ann", "bob", "cy"]
 }
 
 test "a remark is refused if it would leave someone more than 32 KB behind" {
@@ -115,7 +117,7 @@ test "a join or a hiring is refused if the site has accepted ten in the last min
   state.obey(edit tx, "cy", join, zero + 1m)
   expect state.obey(edit tx, "bob", :hire(:master), zero + 61s) fails Refused { why: too_many }
   state.obey(edit tx, "bob", :hire(:master), zero + 65s)
-  expect state.sites.at("pagoda").builders == ["bob", "cy", "master-1"]
+  expect names_at(state.sites.at("pagoda")) == ["bob", "cy", "master-1"]
 }
 
 test "too many newcomers is the last reason given, and stops nobody who is there from playing" {
@@ -225,17 +227,17 @@ test "whatever players do, each is at just the site that lists them, and no game
   for (who, step) in steps {
     state.take_step(Name(who.name), step, edit now)
     for each in names {
-      listed_at = state.sites.keys_where((_, site) => site.builders.has(each))
+      listed_at = state.sites.keys_where((_, site) => site.builders.has(:person(each)))
       expect listed_at.size <= 1 and listed_at.first() == state.players.at(each).site
     }
 
     open = state.sites.keys_where((_, site) => site.has_room()).sorted()
-    lines = open.map(site_name => "{site_name}: {state.sites.at(site_name).builders.join(", ")}")
+    lines = open.map(site_name => "{site_name}: {names_at(state.sites.at(site_name)).join(", ")}")
     expect state.site_list() == if open.is_empty() { no_sites } else { lines.join("\n") }
 
     for site_name in state.sites.keys() {
       site = state.sites.at(site_name)
-      expect names.any(name => site.builders.has(name))
+      expect names.any(name => site.builders.has(:person(name)))
       position = site.position() catch _ { continue }
       expect position.contains("Game over.")
         or site.builders.any(builder => position.ends_with("It's {builder}'s turn."))
@@ -420,7 +422,9 @@ fn Line.lash(edit self, edit state: Hall, now: MonotonicTime) {
   if Name.of(@turns[0]) is some(person) {
     state.obey(edit tx, person, :lash(tower_poles[@poles]), now)
   } else {
-    state.act_at_site(edit tx, "pagoda", site => site.lash(@turns[0], tower_poles[@poles], now))
+    mover = state.sites.at("pagoda").builders.first_where(builder => builder.text() == @turns[0])
+      else panic("the hall has no {@turns[0]}")
+    state.act_at_site(edit tx, "pagoda", site => site.lash(mover, tower_poles[@poles], now))
   }
 
   if @poles == 0 { @opener = @turns[0] }
@@ -480,12 +484,13 @@ test "however builders come and go, each game is played in the order of the line
     }
 
     awaited = line.turns.first_items(1).filter(each => line.is_playing() and each.contains("-"))
-    expect state.computer_turns(now + 2s).map(((_, turn)) => turn.name) == awaited
+    expect state.computer_turns(now + 2s).map(((_, turn)) => Builder.computer(turn.mover).text())
+      == awaited
     expect state.sites.has("pagoda") == not line.names.is_empty()
     has_room = not line.is_playing() and 1 <= line.names.size <= 3
     expect state.site_list() == if has_room { "pagoda: {line.names.join(", ")}" } else { no_sites }
     site = state.sites.get("pagoda") else continue
-    expect site.builders == line.names
+    expect names_at(site) == line.names
     if line.is_playing() {
       expect site.position().ends_with("It's {line.turns[0]}'s turn.")
     }

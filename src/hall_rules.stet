@@ -4,12 +4,10 @@ part of hall
 // Whether each player is listed by just the site that they're at, and every site has a person.
 spec fn Hall.is_in_order(self) -> Bool {
   every site_name: Name {
-    (if @sites.get(site_name) is some(site) {
-      site.builders.any(name => Name.of(name) is not none)
-    })
+    (if @sites.get(site_name) is some(site) { site.builders.any(builder => builder is :person(_)) })
       and every name: Name {
         (@site_name_of(name) == site_name)
-          == (@sites.get(site_name) is some(site) and site.builders.has(name))
+          == (@sites.get(site_name) is some(site) and site.builders.has(:person(name)))
       }
   }
 }
@@ -26,7 +24,8 @@ pub proof fn begins_in_order() { claim Hall {}.is_in_order() and Hall {}.is_up_t
 
 // A game only ever waits for a person who is connected, and at that site to make the move.
 pub proof fn never_waits_for_a_ghost(hall: Hall, site_name: Name, name: Name) {
-  require hall.is_in_order(), hall.sites.get(site_name) is some(site) and site.is_turn_of(name)
+  require hall.is_in_order(),
+    hall.sites.get(site_name) is some(site) and site.is_turn_of(:person(name))
   claim hall.site_name_of(name) == site_name
 }
 
@@ -35,6 +34,12 @@ pub proof fn never_outlasts_its_people(hall: Hall, site_name: Name) {
   require hall.is_in_order(), hall.sites.has(site_name)
   claim any name: Name {
     hall.players.has(name) and hall.site_name_of(name) == site_name
+  }
+
+  // The first person in the line is one.
+  if hall.sites.get(site_name) is some(site)
+      and site.builders.first_where(builder => builder is :person(_)) is some(:person(first)) {
+    prove site.builders.has(:person(first)) and hall.site_name_of(first) == site_name
   }
 }
 
@@ -82,7 +87,7 @@ spec fn Hall.allows_joining(self, name: Name, site_name: Name, now: MonotonicTim
 
 spec fn Hall.allows_newcomer(self, site: Site, now: MonotonicTime) -> Bool {
   site.allows_joining(now) and every name: Name {
-    if site.builders.has(name) and @players.get(name) is some(player) {
+    if site.builders.has(:person(name)) and @players.get(name) is some(player) {
       player.outbox.text.size <= 32 << 10
     }
   }
@@ -123,9 +128,9 @@ spec fn Hall.is_after_joining(
     and @keeps_sites(before, but: site_name)
     and @sites.get(site_name) is some(site)
     and if before.sites.get(site_name) is some(was) {
-      site.is_after_joining(was, name, now)
+      site.is_after_joining(was, :person(name), now)
     } else {
-      site.builders == [name] and site.newcomers_left(now) == 9
+      site.builders == [Builder.person(name)] and site.newcomers_left(now) == 9
     }
 }
 
@@ -140,7 +145,7 @@ spec fn Hall.is_after_firing(
     and @keeps_sites(before, but: before.site_name_of(name))
     and before.site_with(name) is some(was)
     and @site_with(name) is some(site)
-    and site.is_after_leaving(was, who, now)
+    and site.is_after_firing(was, who, now)
 }
 
 // Whether this builder has gone from that site, which closed if no other person was there, and
@@ -148,17 +153,16 @@ spec fn Hall.is_after_firing(
 spec fn Hall.is_after_leaving(
   self,
   before: Hall,
-  name: Text,
+  builder: Builder,
   site_name: Name,
   now: MonotonicTime,
 ) -> Bool {
-  (if Name.of(name) is some(person) { @site_name_of(person) is none })
-    and @keeps_players(before, but: Name.of(name))
+  (if builder is :person(name) { @site_name_of(name) is none })
+    and @keeps_players(before, but: builder.as_person())
     and @keeps_sites(before, but: site_name)
     and before.sites.get(site_name) is some(was)
-    and @sites.has(site_name)
-      == was.builders.any(other => other != name and Name.of(other) is not none)
-    and if @sites.get(site_name) is some(site) { site.is_after_leaving(was, name, now) }
+    and @sites.has(site_name) == was.builders.any(other => other != builder and other is :person(_))
+    and if @sites.get(site_name) is some(site) { site.is_after_leaving(was, builder, now) }
 }
 
 spec fn Hall.allows_start(self, name: Name) -> Bool {
@@ -174,7 +178,7 @@ spec fn Hall.is_after_start(self, before: Hall, name: Name, now: MonotonicTime) 
 }
 
 spec fn Hall.allows_move(self, name: Name, pole: Pole) -> Bool {
-  @site_with(name) is some(site) and site.allows_move(name, pole)
+  @site_with(name) is some(site) and site.allows_move(:person(name), pole)
 }
 
 // Whether the pole was played in its sender's seat, at their site. What it changed has been
@@ -184,9 +188,9 @@ spec fn Hall.is_after_move(self, before: Hall, name: Name, pole: Pole, now: Mono
     and @keeps_sites(before, but: before.site_name_of(name))
     and before.site_with(name) is some(was)
     and @site_with(name) is some(site)
-    and site.is_after_move(was, name, pole, now)
+    and site.is_after_move(was, :person(name), pole, now)
     and any message: Text {
-      site.is_news_of_move(was, name, pole, message)
+      site.is_news_of_move(was, :person(name), pole, message)
         and @has_told_just(before, site.people(), message)
     }
 }
@@ -207,11 +211,11 @@ spec fn Hall.is_after_computer_move(
     and @sites.get(site_name) is some(site)
     and was.is_at(turn)
     and was.has_awaited_computer(1s, now)
-    and computer.is_best(turn.kind, turn.scaffold, choice.pole)
-    and was.allows_move(turn.name, choice.pole)
-    and site.is_after_move(was, turn.name, choice.pole, now)
+    and computer.is_best(turn.mover.kind, turn.scaffold, choice.pole)
+    and was.allows_move(:computer(turn.mover), choice.pole)
+    and site.is_after_move(was, :computer(turn.mover), choice.pole, now)
     and any message: Text {
-      site.is_news_of_move(was, turn.name, choice.pole, message)
+      site.is_news_of_move(was, :computer(turn.mover), choice.pole, message)
         and @has_told_just(before, site.people(), message)
     }
 }
@@ -224,7 +228,7 @@ spec fn Hall.allows_dismissal(self, asker: Name, now: MonotonicTime) -> Bool {
 spec fn Hall.is_after_dismissal(self, before: Hall, asker: Name, now: MonotonicTime) -> Bool {
   before.site_name_of(asker) is some(site_name)
     and before.sites.get(site_name) is some(was)
-    and any staller: Text {
+    and any staller: Builder {
       was.is_turn_of(staller) and @is_after_leaving(before, staller, site_name, now)
     }
 }
@@ -253,7 +257,7 @@ spec fn Hall.has_counted_remark(self, before: Hall, speaker: Name, now: Monotoni
 // its newline.
 spec fn Hall.allows_remark(self, speaker: Name, remark: Remark, now: MonotonicTime) -> Bool {
   @remarks_left(speaker, now) > 0 and @site_with(speaker) is some(site) and every name: Name {
-    if site.builders.has(name) and @players.get(name) is some(player) {
+    if site.builders.has(:person(name)) and @players.get(name) is some(player) {
       player.outbox.text.size + line_of(speaker, remark).size + 1 <= 32 << 10
     }
   }
@@ -298,19 +302,19 @@ spec fn Hall.has_told_just(self, before: Hall, names: [Name], message: Str) -> B
 }
 
 // A site has a person left just if it had one besides the builder who went.
-proof fn one_is_left(builders: [Text], gone: Text, people: [Name]) {
+proof fn one_is_left(builders: [Builder], gone: Builder, people: [Name]) {
   require every name: Name {
-    people.has(name) == builders.filter(other => other != gone).has(name)
+    people.has(name) == builders.filter(other => other != gone).has(:person(name))
   }
 
-  claim people.is_empty() != builders.any(other => other != gone and Name.of(other) is not none)
+  claim people.is_empty() != builders.any(other => other != gone and other is :person(_))
 
   if people.first() is some(person) {
-    prove people.has(person) and builders.has(person) and person != gone
+    prove people.has(person) and builders.has(:person(person)) and gone != :person(person)
   }
 
-  if builders.first_where(other => other != gone and Name.of(other) is not none) is some(stayer)
-      and Name.of(stayer) is some(person) {
+  if builders.first_where(other => other != gone and other is :person(_)) is some(stayer)
+      and stayer is :person(person) {
     prove people.has(person)
   }
 }
@@ -320,13 +324,16 @@ proof fn stays_in_order(before: Hall, after: Hall, site_name: Name) {
   require after.keeps_players(before, but: none), after.keeps_sites(before, but: site_name)
   require before.sites.get(site_name) is some(was)
     and after.sites.get(site_name) is some(site)
-    and every name: Name { site.builders.has(name) == was.builders.has(name) }
+    and every name: Name {
+      site.builders.has(:person(name)) == was.builders.has(:person(name))
+    }
+
   claim if before.is_in_order() { after.is_in_order() }
 
   if before.is_in_order()
       and before.sites.get(site_name) is some(was)
-      and was.builders.first_where(name => Name.of(name) is not none) is some(first)
-      and Name.of(first) is some(person) {
-    prove after.sites.get(site_name) is some(site) and site.builders.has(person)
+      and was.builders.first_where(builder => builder is :person(_)) is some(first)
+      and first is :person(person) {
+    prove after.sites.get(site_name) is some(site) and site.builders.has(:person(person))
   }
 }

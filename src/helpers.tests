@@ -1,5 +1,7 @@
+import ./builder { Builder }
 import ./game { Game }
 import ./grid { Joint, Pole }
+import ./naming { Name }
 
 // A narrow tower, in which every second pole captures a joint.
 pub const tower = "a0 a1, b0 a1, b0 b1, a1 b1, a1 a2, b1 a2, b1 b2, a2 b2, a2 a3, b2 a3, b2 b3, "
@@ -15,9 +17,11 @@ pub fn poles_of(text: Str) -> List<Pole> { text.split(',').map(ends => pole_of(e
 
 pub fn names_of(joints: [Joint]) -> Text { joints.map(joint => grid.joint_name(joint)).join(" ") }
 
+pub fn people(names: [Text]) -> List<Builder> { names.map(name => Builder.person(Name(name))) }
+
 // Returns a game in which the builders have taken turns to lash these poles.
 pub fn game_after(names: [Text], poles: Str) -> Game {
-  var game = Game(names)
+  var game = Game(people(names))
   for pole in poles_of(poles) {
     _ = game.lash(game.turn, pole) catch _ { panic("a pole was refused") }
   }

@@ -1,4 +1,5 @@
 // The words that tell builders about their game.
+import ./builder { Builder }
 import ./game { Game, Move, Refusal, Seat }
 import ./grid { Pole, top_level }
 import ./picture
@@ -16,7 +17,7 @@ pub const rules = """
   {picture.key}
   """
 
-pub fn of_move(builder: Str, pole: Pole, move: Move) -> Text {
+pub fn of_move(builder: Builder, pole: Pole, move: Move) -> Text {
   lashed = "{builder} lashed {pole.name()}"
   if not move.removed_freedom { return "{lashed}, which removed no freedom." }
   if move.captured.is_empty() { return "{lashed}." }
@@ -25,7 +26,7 @@ pub fn of_move(builder: Str, pole: Pole, move: Move) -> Text {
 }
 
 // A move, and then the position that it led to.
-pub fn of_turn(builder: Str, pole: Pole, move: Move, game: Game) -> Text {
+pub fn of_turn(builder: Builder, pole: Pole, move: Move, game: Game) -> Text {
   "{of_move(builder, pole, move)}\n{of_position(game)}"
 }
 
@@ -60,4 +61,4 @@ pub fn of_refusal(game: Game, refusal: Refusal) -> Text {
   }
 }
 
-fn name_at(game: Game, seat: Seat) -> Str { game.entrants[seat].name }
+fn name_at(game: Game, seat: Seat) -> Text { game.entrants[seat].builder.text() }

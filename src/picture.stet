@@ -33,7 +33,7 @@ pub fn draw(game: Game) -> Text {
 fn side_notes(game: Game) -> List<Text> {
   var notes = game.seats().map(seat => {
     entrant = game.entrants[seat]
-    "[{seat_letter(seat)}] {entrant.name} {game.score(seat)}{if entrant.has_left { " (left)" } else { "" }}"
+    "[{seat_letter(seat)}] {entrant.builder} {game.score(seat)}{if entrant.has_left { " (left)" } else { "" }}"
   })
 
   notes.push("Freedom left: {game.scaffold.freedom()}")

@@ -1,9 +1,9 @@
 import random
-import ./helpers { game_after }
+import ./helpers { game_after, people }
 import ./referee { Referee }
 
 test "a new game shows the ground and the first level" {
-  expect draw(Game(["ann", "bob"])) == """
+  expect draw(Game(people(["ann", "bob"]))) == """
      1   +     +     +     +     +     [A] ann 0
                                        [B] bob 0
                                        Freedom left: 60
@@ -31,7 +31,7 @@ test "what sways is drawn differently from what's fixed" {
 }
 
 test "every position of a game fits the screen, and shows each swaying joint" (seed: u32) {
-  var rng = random.new(seed), game = Game(List.filled(4, "x".repeat(16)))
+  var rng = random.new(seed), game = Game(people(List.filled(4, "x".repeat(16))))
   while not game.is_over() {
     legal = grid.all_poles.filter(pole => game.scaffold.misfit(pole) is none)
     _ = game.lash(game.turn, rng.choice(legal) else panic("the game is stuck"))
@@ -68,7 +68,7 @@ test "each joint and pole is drawn in its place, and sways just if the mechanics
   seed: u32,
 ) {
   names: List<Text> = ["ann", "bob", "cy", "di"]
-  var rng = random.new(seed), game = Game(names), model = Referee(names)
+  var rng = random.new(seed), game = Game(people(names)), model = Referee(names)
   while not model.is_over() {
     played =
       rng.choice(grid.all_poles.filter(pole => model.fits(pole))) else panic("the game is stuck")

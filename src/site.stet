@@ -3,8 +3,9 @@
 part proofs/site
 
 import rate_limit { Window, WindowLimit }
+import ./builder { Builder, Kind }
 import ./command { Refused, refused }
-import ./computer { Choice, Kind, Turn }
+import ./computer { Choice, Turn }
 import ./game { Entrant, Game, Move, Seat, max_builders, min_builders }
 import ./grid { Pole }
 import ./naming { Name }
@@ -24,33 +25,32 @@ const newcomer_limit = WindowLimit { n: 10, per: 1m }
 // `last_opener` is whoever last lashed a game's first pole here, and may have left since.
 // `newcomers` counts the joins and hirings that were accepted.
 pub type Site {
-  pub readonly builders: List<Text> = [],
+  pub readonly builders: List<Builder> = [],
   game: Game? = none,
-  last_opener: Text? = none,
+  last_opener: Builder? = none,
   turn_began: MonotonicTime,
   newcomers: Window = Window(),
 }
   claim @newcomers.is_well_formed(newcomer_limit)
-  claim @builders.size <= max_builders and @builders.all_distinct(name => name)
-  claim every name in @builders { is_person(name) != is_computer(name) }
+  claim @builders.size <= max_builders and @builders.all_distinct(builder => builder)
 
   // The builders at the site are just those who are still in its game, until that ends.
-  claim if @game is some(game) { game.entrants.all_distinct(entrant => entrant.name) }
+  claim if @game is some(game) { game.entrants.all_distinct(entrant => entrant.builder) }
   claim if @game is some(game) and not game.is_over() {
     (every entrant in game.entrants {
-      entrant.has_left == not @builders.any(name => name == entrant.name)
+      entrant.has_left == not @builders.any(builder => builder == entrant.builder)
     })
-      and every name in @builders {
-        any entrant in game.entrants { entrant.name == name }
+      and every builder in @builders {
+        any entrant in game.entrants { entrant.builder == builder }
       }
   }
 
   // Until the first pole, the builders stand in the order of their seats, and the turn is with the
   // one at the front. The first seat isn't the last opener's.
   claim if @game is some(game) and not game.is_over() and game.scaffold.poles.is_empty() {
-    @builders == names_present(game.entrants)
+    @builders == builders_present(game.entrants)
       and (every seat in 0..game.turn { game.entrants[seat].has_left })
-      and game.entrants[0].name != @last_opener
+      and game.entrants[0].builder != @last_opener
   }
 
   // Only a pole changes who opened last.
@@ -66,21 +66,17 @@ pub type Site {
     }
   }
 
-pub spec fn is_person(name: Text) -> Bool { Name.of(name) is not none }
-
-pub spec fn is_computer(name: Text) -> Bool { computer.kind_of(name) is not none }
-
 pub fn Site.new(now: MonotonicTime) -> Site { Site { turn_began: now } }
 
 // Whether a game is under way, and waiting for this builder.
-pub spec fn Site.is_turn_of(self, name: Text) -> Bool {
-  @game is some(game) and not game.is_over() and game.entrants[game.turn].name == name
+pub spec fn Site.is_turn_of(self, builder: Builder) -> Bool {
+  @game is some(game) and not game.is_over() and game.entrants[game.turn].builder == builder
 }
 
 fn Site.is_playing(self) -> Bool { @game is some(game) and not game.is_over() }
 
-spec fn names_present(entrants: [Entrant]) -> [Text] {
-  entrants.filter(entrant => not entrant.has_left).map(entrant => entrant.name)
+spec fn builders_present(entrants: [Entrant]) -> [Builder] {
+  entrants.filter(entrant => not entrant.has_left).map(entrant => entrant.builder)
 }
 
 spec fn Site.awaits_first_pole(self) -> Bool {
@@ -88,14 +84,19 @@ spec fn Site.awaits_first_pole(self) -> Bool {
 }
 
 // Returns the builder nearest the front who isn't the last opener.
-spec fn Site.due_to_open(self) -> Text? { @builders.first_where(name => name != @last_opener) }
+spec fn Site.due_to_open(self) -> Builder? {
+  @builders.first_where(builder => builder != @last_opener)
+}
 
 pub fn Site.people(self) -> List<Name> {
-  claim every name: Name { result.has(name) == @builders.has(name) }
+  claim every name: Name { result.has(name) == @builders.has(:person(name)) }
   claim result.all_distinct(name => name)
 
-  @builders.filter_map(name => Name.of(name))
+  @builders.filter_map(builder => builder.as_person())
 }
+
+// The builders' names, in the order that they stand in.
+pub fn Site.roster(self) -> Text { @builders.map(builder => builder.text()).join(", ") }
 
 pub fn Site.has_room(self) -> Bool { @builders.size < max_builders and not @is_playing() }
 
@@ -108,8 +109,13 @@ pub spec fn Site.allows_joining(self, now: MonotonicTime) -> Bool {
   not @is_playing() and @builders.size < 4 and @newcomers_left(now) > 0
 }
 
-pub spec fn Site.is_after_joining(self, before: Site, name: Text, now: MonotonicTime) -> Bool {
-  @builders == before.builders + [name]
+pub spec fn Site.is_after_joining(
+  self,
+  before: Site,
+  builder: Builder,
+  now: MonotonicTime,
+) -> Bool {
+  @builders == before.builders + [builder]
     and @newcomers_left(now) == before.newcomers_left(now) - 1
     and identical(@game, before.game)
     and @last_opener == before.last_opener
@@ -118,33 +124,38 @@ pub spec fn Site.is_after_joining(self, before: Site, name: Text, now: Monotonic
 
 // allow(slow-guard): a site has at most four builders, and the news lists them all anyway.
 pub fn Site.join(edit self, name: Name, now: MonotonicTime) -> Text fails Refused {
-  require not @builders.has(name)
+  require not @builders.has(:person(name))
   claim succeeds == (old self).allows_joining(now)
-  claim if fails { identical(self, old self) } else { @is_after_joining(old self, name, now) }
+  claim if fails {
+    identical(self, old self)
+  } else {
+    @is_after_joining(old self, :person(name), now)
+  }
 
-  @admit(name, now)
+  @admit(:person(name), now)
   "{name} joined. {@roll_call()}"
 }
 
 pub spec fn Site.is_after_hiring(self, before: Site, kind: Kind, now: MonotonicTime) -> Bool {
-  @builders.last() is some(name)
-    and computer.kind_of(name) == kind
-    and @is_after_joining(before, name, now)
+  @builders.last() is some(builder)
+    and builder is :computer(hired)
+    and hired.kind == kind
+    and @is_after_joining(before, builder, now)
 }
 
 pub fn Site.hire(edit self, hirer: Name, kind: Kind, now: MonotonicTime) -> Text fails Refused {
   claim succeeds == (old self).allows_joining(now)
   claim if fails { identical(self, old self) } else { @is_after_hiring(old self, kind, now) }
 
-  name = kind.free_name(@builders)
-  @admit(name, now)
-  "{hirer} hired {name}. {@roll_call()}"
+  builder = Builder.computer(kind.first_free(@builders))
+  @admit(builder, now)
+  "{hirer} hired {builder}. {@roll_call()}"
 }
 
-fn Site.admit(edit self, name: Text, now: MonotonicTime) fails Refused {
-  proved require not @builders.has(name) and is_person(name) != is_computer(name)
+fn Site.admit(edit self, builder: Builder, now: MonotonicTime) fails Refused {
+  proved require not @builders.has(builder)
   claim succeeds == (old self).allows_joining(now)
-  claim if fails { identical(self, old self) } else { @is_after_joining(old self, name, now) }
+  claim if fails { identical(self, old self) } else { @is_after_joining(old self, builder, now) }
 
   if @is_playing() { fail game_under_way() }
   if not @has_room() { fail refused("That site is full.") }
@@ -153,7 +164,7 @@ fn Site.admit(edit self, name: Text, now: MonotonicTime) fails Refused {
   }
 
   _ = @newcomers.try_take(newcomer_limit, now)
-  @builders.push(name)
+  @builders.push(builder)
 }
 
 fn Site.roll_call(self) -> Text {
@@ -163,56 +174,68 @@ fn Site.roll_call(self) -> Text {
     "Type start to play."
   }
 
-  "Builders here: {@builders.join(", ")}. {advice}"
+  "Builders here: {@roster()}. {advice}"
 }
 
 // Whether this builder has gone, from their own seat too if a game was under way. The clock only
 // starts again if the turn was theirs.
-pub spec fn Site.is_after_leaving(self, before: Site, name: Text, now: MonotonicTime) -> Bool {
-  @builders == before.builders.filter(other => other != name)
+pub spec fn Site.is_after_leaving(
+  self,
+  before: Site,
+  builder: Builder,
+  now: MonotonicTime,
+) -> Bool {
+  @builders == before.builders.filter(other => other != builder)
     and @last_opener == before.last_opener
-    and @turn_began == (if before.is_turn_of(name) { now } else { before.turn_began })
+    and @turn_began == (if before.is_turn_of(builder) { now } else { before.turn_began })
     and if before.game is some(was) and not was.is_over() {
       @game is some(game) and any seat: Seat {
-        game.is_after_leaving(was, seat) and was.entrants[seat].name == name
+        game.is_after_leaving(was, seat) and was.entrants[seat].builder == builder
       }
     } else {
       identical(@game, before.game)
     }
 }
 
-pub fn Site.leave(edit self, name: Text, now: MonotonicTime) -> Text {
-  claim @is_after_leaving(old self, name, now)
+pub fn Site.leave(edit self, builder: Builder, now: MonotonicTime) -> Text {
+  claim @is_after_leaving(old self, builder, now)
 
-  proof first_stays_first(@builders, name, @last_opener)
-  @builders.retain(builder => builder != name)
+  proof first_stays_first(@builders, builder, @last_opener)
+  @builders.retain(other => other != builder)
   prove @builders.size <= max_builders and @builders.all_distinct(each => each)
   if edit @game is some(game) and not game.is_over() {
-    seat = seat_of(game, name)
+    seat = seat_of(game, builder)
     if seat == game.turn { @turn_began = now }
     spec seated = game.entrants
     game.leave(seat)
-    proof leaving_keeps_the_order(old @builders, seated, game.entrants, name)
-    return "{name} left.\n{news.of_position(game)}"
+    proof leaving_keeps_the_order(old @builders, seated, game.entrants, builder)
+    return "{builder} left.\n{news.of_position(game)}"
   }
 
-  "{name} left."
+  "{builder} left."
 }
 
 pub spec fn Site.allows_firing(self, name: Text) -> Bool {
-  not @is_playing() and @builders.has(name) and not is_person(name)
+  not @is_playing()
+    and any builder in @builders { builder is :computer(_) and builder.text() == name }
+}
+
+// Whether the computer builder of that name has left.
+pub spec fn Site.is_after_firing(self, before: Site, name: Text, now: MonotonicTime) -> Bool {
+  any builder in before.builders {
+    builder is :computer(_) and builder.text() == name and @is_after_leaving(before, builder, now)
+  }
 }
 
 pub fn Site.fire(edit self, firer: Name, name: Text, now: MonotonicTime) -> Text fails Refused {
   claim succeeds == (old self).allows_firing(name)
-  claim if fails { identical(self, old self) } else { @is_after_leaving(old self, name, now) }
+  claim if fails { identical(self, old self) } else { @is_after_firing(old self, name, now) }
 
   if @is_playing() { fail game_under_way() }
-  if computer.kind_of(name) is none or not @builders.has(name) {
-    fail refused("No computer builder here has that name.")
-  }
+  fired = @builders.first_where(builder => builder is :computer(_) and builder.text() == name)
+    else fail refused("No computer builder here has that name.")
 
-  _ = @leave(name, now)
+  _ = @leave(fired, now)
   "{firer} fired {name}."
 }
 
@@ -228,7 +251,7 @@ pub spec fn Site.is_after_start(self, before: Site, now: MonotonicTime) -> Bool 
     and @turn_began == now
     and @game is some(game)
     and game.turn == 0
-    and game.entrants.map(each => each.name) == @builders
+    and game.entrants.map(each => each.builder) == @builders
     and game.scaffold.poles.is_empty()
 }
 
@@ -249,8 +272,8 @@ pub fn Site.start(edit self, now: MonotonicTime) -> Text fails Refused {
   "A new game! Lash a pole by naming its ends, as in: a0 b1\n{@position()}"
 }
 
-pub spec fn Site.allows_move(self, name: Text, pole: Pole) -> Bool {
-  @is_turn_of(name) and @game is some(game) and game.scaffold.fits(pole)
+pub spec fn Site.allows_move(self, builder: Builder, pole: Pole) -> Bool {
+  @is_turn_of(builder) and @game is some(game) and game.scaffold.fits(pole)
 }
 
 // Whether the pole was played in this builder's own seat, and the next turn's clock has started. If
@@ -258,33 +281,40 @@ pub spec fn Site.allows_move(self, name: Text, pole: Pole) -> Bool {
 pub spec fn Site.is_after_move(
   self,
   before: Site,
-  name: Text,
+  builder: Builder,
   pole: Pole,
   now: MonotonicTime,
 ) -> Bool {
   @builders == before.builders
-    and @last_opener == (if before.awaits_first_pole() { name } else { before.last_opener })
+    and @last_opener == (if before.awaits_first_pole() { builder } else { before.last_opener })
     and @turn_began == now
     and before.game is some(was)
     and @game is some(game)
-    and was.entrants[was.turn].name == name
+    and was.entrants[was.turn].builder == builder
     and game.is_after_move(was, was.turn, pole)
 }
 
 // Whether `message` announces just the captures and points by which the game has changed.
-pub spec fn Site.is_news_of_move(self, before: Site, name: Text, pole: Pole, message: Str) -> Bool {
+pub spec fn Site.is_news_of_move(
+  self,
+  before: Site,
+  builder: Builder,
+  pole: Pole,
+  message: Str,
+) -> Bool {
   before.game is some(was) and @game is some(game) and any move: Move {
-    move.tells(was, game, was.turn) and message == news.of_turn(name, pole, move, game)
+    move.tells(was, game, was.turn) and message == news.of_turn(builder, pole, move, game)
   }
 }
 
-pub fn Site.lash(edit self, name: Text, pole: Pole, now: MonotonicTime) -> Text fails Refused {
-  claim succeeds == (old self).allows_move(name, pole)
-  claim if fails { identical(self, old self) } else { @is_after_move(old self, name, pole, now) }
-  claim if succeeds { @is_news_of_move(old self, name, pole, result) }
+pub fn Site.lash(edit self, builder: Builder, pole: Pole, now: MonotonicTime) -> Text
+    fails Refused {
+  claim succeeds == (old self).allows_move(builder, pole)
+  claim if fails { identical(self, old self) } else { @is_after_move(old self, builder, pole, now) }
+  claim if succeeds { @is_news_of_move(old self, builder, pole, result) }
 
   // Nobody opens twice in a row, unless the builder who was to begin has left.
-  claim if succeeds and (old self).awaits_first_pole() and name == old @last_opener {
+  claim if succeeds and (old self).awaits_first_pole() and builder == old @last_opener {
     @game is some(game) and game.entrants[0].has_left
   }
 
@@ -294,36 +324,32 @@ pub fn Site.lash(edit self, name: Text, pole: Pole, now: MonotonicTime) -> Text 
   if game.is_over() { fail refused(news.of_refusal(game, :game_over)) }
   proof first_present(game.entrants, game.turn)
   is_first_pole = game.scaffold.poles.is_empty()
-  move = game.lash(seat_of(game, name), pole) catch refusal {
+  move = game.lash(seat_of(game, builder), pole) catch refusal {
     fail refused(news.of_refusal(game, refusal))
   }
 
-  if is_first_pole { @last_opener = name }
+  if is_first_pole { @last_opener = builder }
   @turn_began = now
-  news.of_turn(name, pole, move, game)
+  news.of_turn(builder, pole, move, game)
 }
 
 // Whether the game has been waiting this long for a builder who isn't a person.
 pub spec fn Site.has_awaited_computer(self, wait: Duration, now: MonotonicTime) -> Bool {
   @game is some(game)
     and not game.is_over()
-    and not is_person(game.entrants[game.turn].name)
+    and game.entrants[game.turn].builder is not :person(_)
     and now - @turn_began >= wait
 }
 
-// Whether `turn` has the name and kind of the builder who is to play, and the scaffold as it
-// stands.
+// Whether `turn` has the builder who is to play, and the scaffold as it stands.
 pub spec fn Site.is_at(self, turn: Turn) -> Bool {
-  @is_turn_of(turn.name)
-    and computer.kind_of(turn.name) == turn.kind
-    and @game is some(game)
-    and turn.scaffold == game.scaffold
+  @is_turn_of(:computer(turn.mover)) and @game is some(game) and turn.scaffold == game.scaffold
 }
 
 // A move that's due is never refused, so a game can't get stuck on one.
 pub proof fn choice_is_allowed(site: Site, choice: Choice) {
   require site.is_at(choice.turn)
-  claim site.allows_move(choice.turn.name, choice.pole)
+  claim site.allows_move(:computer(choice.turn.mover), choice.pole)
 
   if site.game is some(game) {
     scaffold.same_poles_fit(choice.turn.scaffold, game.scaffold, choice.pole)
@@ -336,35 +362,34 @@ pub fn Site.computer_turn(self, now: MonotonicTime) -> Turn? {
   claim if @has_awaited_computer(1100ms, now) { result is not none }
 
   game = try @game
-  name = game.entrants[game.turn].name
-  kind = try computer.kind_of(name)
+  :computer(mover) = game.entrants[game.turn].builder else return none
   if game.is_over() or now - @turn_began < computer_pause { return none }
-  Turn { name, kind, scaffold: game.scaffold }
+  Turn { mover, scaffold: game.scaffold }
 }
 
 pub spec fn Site.allows_dismissal(self, asker: Name, now: MonotonicTime) -> Bool {
-  @is_playing() and not @is_turn_of(asker) and now - @turn_began >= 5m
+  @is_playing() and not @is_turn_of(:person(asker)) and now - @turn_began >= 5m
 }
 
 // Returns the builder whose turn it is, if `asker` has waited long enough to send them away.
-pub fn Site.staller(self, asker: Name, now: MonotonicTime) -> Text fails Refused {
+pub fn Site.staller(self, asker: Name, now: MonotonicTime) -> Builder fails Refused {
   claim succeeds == @allows_dismissal(asker, now)
   claim if succeeds {
-    @is_turn_of(result) and @builders.has(result) and result != asker
+    @is_turn_of(result) and @builders.has(result) and result != :person(asker)
   }
 
   game = @game else fail no_game_yet()
   if game.is_over() { fail refused(news.of_refusal(game, :game_over)) }
-  name = game.entrants[game.turn].name
-  if name == asker { fail refused("It's your own turn.") }
+  builder = game.entrants[game.turn].builder
+  if builder == :person(asker) { fail refused("It's your own turn.") }
   time_left = command.patience - (now - @turn_began)
   if time_left > 0s {
     fail refused(
-      "Give {name} another {time_left.micros().ceil_div(1_000_000).with_noun("second", "seconds")}."
+      "Give {builder} another {time_left.micros().ceil_div(1_000_000).with_noun("second", "seconds")}."
     )
   }
 
-  name
+  builder
 }
 
 pub fn Site.position(self) -> Text fails Refused { news.of_position(@game else fail no_game_yet()) }
@@ -373,9 +398,9 @@ fn game_under_way() -> Refused { refused("A game is under way at that site.") }
 
 fn no_game_yet() -> Refused { refused("There's no game yet. Type start to play.") }
 
-fn seat_of(game: Game, name: Text) -> Seat {
-  claim result < game.entrants.size and game.entrants[result].name == name
+fn seat_of(game: Game, builder: Builder) -> Seat {
+  claim result < game.entrants.size and game.entrants[result].builder == builder
 
-  game.seats().first_where(seat => game.entrants[seat].name == name)
+  game.seats().first_where(seat => game.entrants[seat].builder == builder)
     else panic("nobody joins a site during a game")
 }

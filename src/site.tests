@@ -8,7 +8,9 @@ fn play(names: [Name], poles: Str) -> (Site, Text) {
   {
     for name in names { _ = site.join(name, now()) }
     _ = site.start(now())
-    for at, pole in poles_of(poles) { latest = site.lash(names[at % names.size], pole, now()) }
+    for at, pole in poles_of(poles) {
+      latest = site.lash(:person(names[at % names.size]), pole, now())
+    }
   } catch refusal {
     panic("refused: {refusal.why}")
   }
@@ -23,7 +25,7 @@ test "fixing the top level ends the game, and the next builder starts the next" 
 
   var site = played
   _ = site.join("cy", now())
-  expect site.lash(each("ann", "cy"), pole_of("e0 e1"), now()) fails Refused {
+  expect site.lash(:person(each("ann", "cy")), pole_of("e0 e1"), now()) fails Refused {
     why: "The game is over. Type start to play again.",
   }
 
@@ -45,14 +47,14 @@ test "a pole that removes no freedom is announced as one" {
 
 test "the winner can leave after the game, and the result stands" {
   var site = play(["ann", "bob"], tower).0
-  expect site.leave("bob", now()) == "bob left."
+  expect site.leave(:person("bob"), now()) == "bob left."
   expect site.position().contains("bob wins with 36 points.")
 }
 
 test "the next builder still opens if the opener leaves after the game and another joins" {
   var site = play(["ann", "bob", "cy"], tower).0
-  _ = site.leave("ann", now())
+  _ = site.leave(:person("ann"), now())
   _ = site.join("ed", now())
   expect site.start(now()).ends_with("It's bob's turn.")
-  expect site.builders == ["bob", "cy", "ed"]
+  expect site.roster() == "bob, cy, ed"
 }
