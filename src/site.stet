@@ -36,7 +36,7 @@ pub type Site {
 
   // The builders at the site are just those who are still in its game, until that ends.
   claim if @game is some(game) { game.entrants.all_distinct(entrant => entrant.builder) }
-  claim if @game is some(game) and not game.is_over() {
+  claim if @live_game() is some(game) {
     (every entrant in game.entrants {
       entrant.has_left == not @builders.any(builder => builder == entrant.builder)
     })
@@ -47,7 +47,7 @@ pub type Site {
 
   // Until the first pole, the builders stand in the order of their seats, and the turn is with the
   // one at the front. The first seat isn't the last opener's.
-  claim if @game is some(game) and not game.is_over() and game.scaffold.poles.is_empty() {
+  claim if @awaits_first_pole() and @game is some(game) {
     @builders == builders_present(game.entrants)
       and (every seat in 0..game.turn { game.entrants[seat].has_left })
       and game.entrants[0].builder != @last_opener
@@ -68,19 +68,25 @@ pub type Site {
 
 pub fn Site.new(now: MonotonicTime) -> Site { Site { turn_began: now } }
 
-// Whether a game is under way, and waiting for this builder.
-pub spec fn Site.is_turn_of(self, builder: Builder) -> Bool {
-  @game is some(game) and not game.is_over() and game.entrants[game.turn].builder == builder
+// The game that's under way, if there is one. The claims use this, and the code uses `is_playing`.
+spec fn Site.live_game(self) -> Game? {
+  game = try @game
+  if game.is_over() { none } else { game }
 }
 
 fn Site.is_playing(self) -> Bool { @game is some(game) and not game.is_over() }
+
+// Whether a game is under way, and waiting for this builder.
+pub spec fn Site.is_turn_of(self, builder: Builder) -> Bool {
+  @live_game() is some(game) and game.entrants[game.turn].builder == builder
+}
 
 spec fn builders_present(entrants: [Entrant]) -> [Builder] {
   entrants.filter(entrant => not entrant.has_left).map(entrant => entrant.builder)
 }
 
 spec fn Site.awaits_first_pole(self) -> Bool {
-  @game is some(game) and not game.is_over() and game.scaffold.poles.is_empty()
+  @live_game() is some(game) and game.scaffold.poles.is_empty()
 }
 
 // Returns the builder nearest the front who isn't the last opener.
@@ -106,7 +112,7 @@ pub spec fn Site.newcomers_left(self, now: MonotonicTime) -> Int {
 }
 
 pub spec fn Site.allows_joining(self, now: MonotonicTime) -> Bool {
-  not @is_playing() and @builders.size < 4 and @newcomers_left(now) > 0
+  @live_game() is none and @builders.size < 4 and @newcomers_left(now) > 0
 }
 
 pub spec fn Site.is_after_joining(
@@ -188,7 +194,7 @@ pub spec fn Site.is_after_leaving(
   @builders == before.builders.filter(other => other != builder)
     and @last_opener == before.last_opener
     and @turn_began == (if before.is_turn_of(builder) { now } else { before.turn_began })
-    and if before.game is some(was) and not was.is_over() {
+    and if before.live_game() is some(was) {
       @game is some(game) and any seat: Seat {
         game.is_after_leaving(was, seat) and was.entrants[seat].builder == builder
       }
@@ -200,10 +206,11 @@ pub spec fn Site.is_after_leaving(
 pub fn Site.leave(edit self, builder: Builder, now: MonotonicTime) -> Text {
   claim @is_after_leaving(old self, builder, now)
 
+  has_seat = @is_playing()
   proof first_stays_first(@builders, builder, @last_opener)
   @builders.retain(other => other != builder)
   prove @builders.size <= max_builders and @builders.all_distinct(each => each)
-  if edit @game is some(game) and not game.is_over() {
+  if has_seat and edit @game is some(game) {
     seat = seat_of(game, builder)
     if seat == game.turn { @turn_began = now }
     spec seated = game.entrants
@@ -216,7 +223,7 @@ pub fn Site.leave(edit self, builder: Builder, now: MonotonicTime) -> Text {
 }
 
 pub spec fn Site.allows_firing(self, name: Text) -> Bool {
-  not @is_playing()
+  @live_game() is none
     and any builder in @builders { builder is :computer(_) and builder.text() == name }
 }
 
@@ -235,11 +242,13 @@ pub fn Site.fire(edit self, firer: Name, name: Text, now: MonotonicTime) -> Text
   fired = @builders.first_where(builder => builder is :computer(_) and builder.text() == name)
     else fail refused("No computer builder here has that name.")
 
-  _ = @leave(fired, now)
+  // With no game under way, it has only its place in the line to give up.
+  proof first_stays_first(@builders, fired, @last_opener)
+  @builders.retain(other => other != fired)
   "{firer} fired {name}."
 }
 
-pub spec fn Site.allows_start(self) -> Bool { not @is_playing() and @builders.size >= 2 }
+pub spec fn Site.allows_start(self) -> Bool { @live_game() is none and @builders.size >= 2 }
 
 // Whether a game has begun on bare ground, in the order that the same builders now stand in. The
 // turn is with the builder who was due, and never with the last opener.
@@ -268,6 +277,7 @@ pub fn Site.start(edit self, now: MonotonicTime) -> Text fails Refused {
   // The last opener may have left, or joined again further back, and then the front is already due.
   if @builders[0] == @last_opener { @builders = @builders[1..] + @builders[..1] }
   @game = Game(@builders)
+  prove @game is some(game) and @builders == builders_present(game.entrants)
   @turn_began = now
   "A new game! Lash a pole by naming its ends, as in: a0 b1\n{@position()}"
 }
@@ -318,10 +328,7 @@ pub fn Site.lash(edit self, builder: Builder, pole: Pole, now: MonotonicTime) ->
     @game is some(game) and game.entrants[0].has_left
   }
 
-  edit game = @game else fail no_game_yet()
-
-  // Someone who joined after the last game has no seat in it.
-  if game.is_over() { fail refused(news.of_refusal(game, :game_over)) }
+  edit game = game_to_play(edit @game)
   proof first_present(game.entrants, game.turn)
   is_first_pole = game.scaffold.poles.is_empty()
   move = game.lash(seat_of(game, builder), pole) catch refusal {
@@ -335,8 +342,7 @@ pub fn Site.lash(edit self, builder: Builder, pole: Pole, now: MonotonicTime) ->
 
 // Whether the game has been waiting this long for a builder who isn't a person.
 pub spec fn Site.has_awaited_computer(self, wait: Duration, now: MonotonicTime) -> Bool {
-  @game is some(game)
-    and not game.is_over()
+  @live_game() is some(game)
     and game.entrants[game.turn].builder is not :person(_)
     and now - @turn_began >= wait
 }
@@ -363,12 +369,12 @@ pub fn Site.computer_turn(self, now: MonotonicTime) -> Turn? {
 
   game = try @game
   :computer(mover) = game.entrants[game.turn].builder else return none
-  if game.is_over() or now - @turn_began < computer_pause { return none }
+  if not @is_playing() or now - @turn_began < computer_pause { return none }
   Turn { mover, scaffold: game.scaffold }
 }
 
 pub spec fn Site.allows_dismissal(self, asker: Name, now: MonotonicTime) -> Bool {
-  @is_playing() and not @is_turn_of(:person(asker)) and now - @turn_began >= 5m
+  @live_game() is not none and not @is_turn_of(:person(asker)) and now - @turn_began >= 5m
 }
 
 // Returns the builder whose turn it is, if `asker` has waited long enough to send them away.
@@ -378,8 +384,7 @@ pub fn Site.staller(self, asker: Name, now: MonotonicTime) -> Builder fails Refu
     @is_turn_of(result) and @builders.has(result) and result != :person(asker)
   }
 
-  game = @game else fail no_game_yet()
-  if game.is_over() { fail refused(news.of_refusal(game, :game_over)) }
+  game = game_to_play(@game)
   builder = game.entrants[game.turn].builder
   if builder == :person(asker) { fail refused("It's your own turn.") }
   time_left = command.patience - (now - @turn_began)
@@ -393,6 +398,14 @@ pub fn Site.staller(self, asker: Name, now: MonotonicTime) -> Builder fails Refu
 }
 
 pub fn Site.position(self) -> Text fails Refused { news.of_position(@game else fail no_game_yet()) }
+
+// Returns a site's latest game if it's under way. One that's over is refused here, since someone
+// who joined after it has no seat in it.
+fn game_to_play(latest: Game?) -> edit Game fails Refused {
+  edit game = latest else fail no_game_yet()
+  if game.is_over() { fail refused(news.of_refusal(game, :game_over)) }
+  game
+}
 
 fn game_under_way() -> Refused { refused("A game is under way at that site.") }
 
