@@ -27,26 +27,6 @@ pub type Command =
   | quit
   | blank
 
-// A turn has no time limit, but after this long the others may choose not to wait.
-pub const patience = 5m
-
-pub const help = """
-  sites       list the sites that have room
-  join SITE   join a site, or open it if it's new
-  hire KIND   add a computer builder: hire apprentice (takes the most points
-              that it can), or hire master (looks one move ahead)
-  fire NAME   send a computer builder away, as in: fire master-1
-  start       start a game with the 2 to 4 builders at your site
-  a0 b1       lash a pole between two joints (or: lash a0 b1)
-  board       draw the scaffold again
-  dismiss     send away a builder who has spent {patience.seconds() / 60} minutes on a turn
-  say REMARK  talk to the people at your site, as in: say good luck
-  leave       leave your site, and give up any game
-  rules       explain the game and its picture
-  help        show this list
-  quit        disconnect
-  """
-
 // A line that can't be acted on, and what to tell the player who sent it.
 pub data Refused { why: Text }
 

@@ -10,8 +10,8 @@ import ./command { Command, Refused, Remark, refused }
 import ./computer { Choice, Turn }
 import ./directory { Directory, Entry }
 import ./grid { Pole }
+import ./guide
 import ./naming { Name }
-import ./news
 import ./site { Site }
 
 // A player who falls further behind than this is disconnected.
@@ -82,7 +82,7 @@ pub fn Hall.arrive(edit self, edit tx: Tx, name: Name) -> Bool {
 
   if @players.has(name) { return false }
   @players.put(name, Player {})
-  @tell(edit tx, name, "Hello, {name}. You can type:\n\n{command.help}\n")
+  @tell(edit tx, name, "Hello, {name}. You can type:\n\n{guide.help}\n")
   true
 }
 
@@ -152,8 +152,8 @@ pub fn Hall.obey(edit self, edit tx: Tx, name: Name, order: Command, now: Monoto
     :board => @tell(edit tx, name, @sites.at(@site_of(name)).position())
     :dismiss => @dismiss(edit tx, name, now)
     :say(remark) => @say(edit tx, name, remark, now)
-    :rules => @tell(edit tx, name, news.rules)
-    :help => @tell(edit tx, name, command.help)
+    :rules => @tell(edit tx, name, guide.rules)
+    :help => @tell(edit tx, name, guide.help)
     :quit => {
       @tell(edit tx, name, "Goodbye.")
       @players.at_to_edit(name).outbox.is_last = true

@@ -1,21 +1,8 @@
 // The words that tell builders about their game.
 import ./builder { Builder }
 import ./game { Game, Move, Refusal, Seat }
-import ./grid { Pole, top_level }
+import ./grid { Pole }
 import ./picture
-
-pub const rules = """
-  Take turns lashing poles. A pole joins two joints that are next to each other,
-  across, up or diagonally. Poles swivel, so a triangle holds and a square sways.
-  You capture every joint that your pole fixes to the ground, however far away,
-  and each scores its level. So try not to leave anything one pole from fixed.
-
-  A pole has to touch the scaffold or the ground, and can't join two fixed
-  joints. It can reach one level above the highest fixed joint. The game ends
-  when a joint on level {top_level} is fixed, and the highest score wins.
-
-  {picture.key}
-  """
 
 pub fn of_move(builder: Builder, pole: Pole, move: Move) -> Text {
   lashed = "{builder} lashed {pole.name()}"

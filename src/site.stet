@@ -12,6 +12,9 @@ import ./naming { Name }
 import ./news
 import ./scaffold
 
+// A turn has no time limit, but after this long the others may choose not to wait.
+pub const patience = 5m
+
 // A computer builder moves one to two seconds into its turn. This is a little over one, as people
 // count from when they hear of the turn, and it leaves the rest for thinking.
 const computer_pause = 1100ms
@@ -387,7 +390,7 @@ pub fn Site.staller(self, asker: Name, now: MonotonicTime) -> Builder fails Refu
   game = game_to_play(@game)
   builder = game.entrants[game.turn].builder
   if builder == :person(asker) { fail refused("It's your own turn.") }
-  time_left = command.patience - (now - @turn_began)
+  time_left = patience - (now - @turn_began)
   if time_left > 0s {
     fail refused(
       "Give {builder} another {time_left.micros().ceil_div(1_000_000).with_noun("second", "seconds")}."

@@ -1,5 +1,0 @@
-import ./command
-
-test "the rules and the help fit an 80-column terminal" {
-  expect each(rules, command.help).lines().all(line => line.size < 80)
-}
