@@ -170,7 +170,7 @@ No rule of the game is left to a check at run time.
 | picture, news | what builders are shown |
 | command, site, hall | what they can type, one group of builders, and the state that all share |
 | directory | the sorted tree that holds the list of sites |
-| talk, main | one connection, and the listener |
+| session, main | one connection, and the listener |
 | counting, hall_rules | the terms that the pebble game's claims and the hall's are written in |
 | proofs/ | lemmas |
 | mechanics.tests, referee.tests | plain models of what can move, and of a game |

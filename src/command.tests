@@ -2,7 +2,8 @@
 const characters: List<Char> = ['a', 'Z', ' ', ' ', '\t', '!', '~']
 const strays: List<Char> = ['\r', '\u{c}', '\u{b}', '\u{1f}', '\u{7f}', '\u{a0}', 'é']
 
-// Returns the remark as the ticket tidies it, one character at a time.
+// A plain model of tidying a remark: each run of spaces or tabs becomes one space, and none is left
+// at either end.
 fn tidy(typed: Str) -> Text {
   var text = "", has_gap = false
   for char in typed.chars {

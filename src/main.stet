@@ -8,7 +8,7 @@ import tasks
 import server/listener
 import ./autoplay
 import ./hall { SharedHall }
-import ./talk
+import ./session
 
 data Options is cli.Cli {
   listen: net.Address,  // where players connect
@@ -21,10 +21,10 @@ fn main() {
     has_listened = listener.serve(
       address.host,
       address.port,
-      talk.options,
+      session.options,
       port => Console.line("listening on {address.line_with_port(port)}"),
-      connection => talk.handle_connection(edit connection),
-      talk.send_goodbye,
+      connection => session.handle_connection(edit connection),
+      session.send_goodbye,
       background: autoplay.run,
     )
     if not has_listened { tasks.quit(1) }
