@@ -9,23 +9,11 @@ import ./builder { Builder, Kind }
 import ./command { Command, Refused, Remark, refused }
 import ./computer { Choice, Turn }
 import ./directory { Directory, Entry }
+import ./flood_limits { max_backlog, max_outbox_size, talk_limit }
 import ./grid { Pole }
 import ./guide
 import ./naming { Name }
 import ./site { Site }
-
-// A player who falls further behind than this is disconnected.
-const max_outbox_size = 64 << 10
-
-// Nobody joins a site or is hired while a builder there is further behind than this, and no remark
-// may put one further behind. Without newcomers or talk, the others can make only a few pictures'
-// worth of news before it's that builder's turn or they're alone, so nobody can fill another's
-// outbox.
-const max_backlog = 32 << 10
-
-// The network can hold hundreds of KB that no outbox counts, so news also has to come more slowly
-// than a slow reader takes it.
-const talk_limit = WindowLimit { n: 5, per: 10s }
 
 const max_listed_sites = 20
 const output_added = tasks.Notify.new()

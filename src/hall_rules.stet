@@ -284,7 +284,7 @@ spec fn Hall.has_told(self, before: Hall, name: Name, message: Str) -> Bool {
   before.players.get(name) is some(was)
     and @players.get(name) is some(player)
     and player.outbox.is_last
-      == (was.outbox.is_last or was.outbox.text.size + message.size > max_outbox_size)
+      == (was.outbox.is_last or was.outbox.text.size + message.size > 64 << 10)
     and (player.outbox.is_last
       or player.outbox.text.bytes == was.outbox.text.bytes + message.bytes + "\n".bytes)
     and if was.outbox.is_last { player.outbox.text == was.outbox.text }

@@ -6,6 +6,7 @@ import rate_limit { Window, WindowLimit }
 import ./builder { Builder, Kind }
 import ./command { Refused, refused }
 import ./computer { Choice, Turn }
+import ./flood_limits { newcomer_limit }
 import ./game { Entrant, Game, Move, Seat, max_builders, min_builders }
 import ./grid { Pole }
 import ./naming { Name }
@@ -18,10 +19,6 @@ pub const patience = 5m
 // A computer builder moves one to two seconds into its turn. This is a little over one, as people
 // count from when they hear of the turn, and it leaves the rest for thinking.
 const computer_pause = 1100ms
-
-// Each newcomer can bring about 2.5 KB of news, in remarks and pictures. With the limit on talk,
-// this keeps all of a site's news under the 1,000 bytes a second that a slow reader takes.
-const newcomer_limit = WindowLimit { n: 10, per: 1m }
 
 // `builders` are the people and computers who are here now, and `game` is the latest, which may be
 // over.
