@@ -1,6 +1,6 @@
-// The state that all connections share: the players, their sites, and what each player has yet to
-// be sent. A change runs on a draft, so if it fails or panics, the state stays as it was.
-part hall_rules
+// The state that all connections share, and the commands that change it. A change runs on a draft,
+// so if it fails or panics, the state stays as it was.
+part hall/floods, hall/listing, hall/outboxes, hall_rules
 
 import rate_limit { Window, WindowLimit }
 import shared_state { SharedState, Table, Tx, Visitor }
@@ -15,13 +15,7 @@ import ./guide
 import ./naming { Name }
 import ./site { Site }
 
-const max_listed_sites = 20
-const output_added = tasks.Notify.new()
-
 pub shared port SharedHall = SharedState<Hall>
-
-// What a player has yet to be sent. If `is_last` is set, the connection ends after that.
-pub data Outbox { text: Text = "", is_last: Bool = false }
 
 // `remarks` counts those of theirs that were accepted, at any site.
 type Player { site: Name? = none, outbox: Outbox = Outbox {}, remarks: Window = Window() }
@@ -154,21 +148,6 @@ fn Hall.site_of(self, name: Name) -> Name fails Refused {
   @players.at(name).site else fail refused("You aren't at a site. Join one, as in: join pagoda")
 }
 
-fn Hall.site_list(self) -> Text {
-  if @open_sites.size() == 0 {
-    return "No site is waiting for builders. Open one, as in: join pagoda"
-  }
-
-  listed = @open_sites.first_lines(max_listed_sites).join("\n")
-  unlisted = @open_sites.size() - max_listed_sites
-  if unlisted > 0 { "{listed}\nand {unlisted} more" } else { listed }
-}
-
-// Returns the line that `sites` shows for a site, if it has room.
-fn listing_of(site_name: Name, site: Site) -> Text? {
-  if site.has_room() { "{site_name}: {site.roster()}" } else { none }
-}
-
 fn Hall.join(edit self, edit tx: Tx, name: Name, site_name: Name, now: MonotonicTime)
     fails Refused {
   claim succeeds == (old self).allows_joining(name, site_name, now)
@@ -189,20 +168,6 @@ fn Hall.hire(edit self, edit tx: Tx, name: Name, kind: Kind, now: MonotonicTime)
   @check_backlog(@sites.at(site_name))
   @act_at_site(edit tx, site_name, site => site.hire(name, kind, now))
   proof stays_in_order(old self, self, site_name)
-}
-
-// A site that has no room gives its own reason.
-fn Hall.check_backlog(self, site: Site) fails Refused {
-  if site.has_room() and @has_straggler(site, adding: 0) { fail catching_up() }
-}
-
-// Whether a person at this site would be too far behind, with that many more bytes of news.
-fn Hall.has_straggler(self, site: Site, adding: Size) -> Bool {
-  site.people().any(name => @players.at(name).outbox.text.size + adding > max_backlog)
-}
-
-fn catching_up() -> Refused {
-  refused("A builder at that site is catching up on its news. Try again in a moment.")
 }
 
 fn Hall.fire(edit self, edit tx: Tx, name: Name, who: Text, now: MonotonicTime) fails Refused {
@@ -299,26 +264,6 @@ fn Hall.say(edit self, edit tx: Tx, name: Name, remark: Remark, now: MonotonicTi
   @tell_site(edit tx, site_name, message)
 }
 
-fn Hall.count_remark(edit self, name: Name, now: MonotonicTime) fails Refused {
-  claim succeeds == ((old self).remarks_left(name, now) > 0)
-  claim if fails { @keeps_all(old self) } else { @has_counted_remark(old self, name, now) }
-  claim identical(@sites, old @sites) and @keeps_players(old self, but: none)
-  claim every other: Name {
-    @players.get(other)?.outbox == (old @players).get(other)?.outbox
-  }
-
-  if @players.at(name).remarks.remaining(talk_limit, now) == 0 {
-    fail refused("You're talking too fast. Try again in a moment.")
-  }
-
-  _ = @players.at_to_edit(name).remarks.try_take(talk_limit, now)
-  prove @keeps_remarks(old self, but: name)
-  spec was = (old @players).at(name).remarks
-  spec after = @players.at(name).remarks
-  prove after.is_after_take(was, talk_limit, now, 1)
-  prove after.remaining(talk_limit, now) == was.remaining(talk_limit, now) - 1
-}
-
 fn Hall.remove_from_site(
   edit self,
   edit tx: Tx,
@@ -352,45 +297,4 @@ fn Hall.act_at_site<E>(edit self, edit tx: Tx, site_name: Name, act: fn(edit Sit
   message = act(edit @sites.at_to_edit(site_name))
   @open_sites.set(site_name, listing_of(site_name, @sites.at(site_name)))
   @tell_site(edit tx, site_name, message)
-}
-
-fn Hall.tell_site(edit self, edit tx: Tx, site_name: Name, message: Str) {
-  claim @has_told_just(old self, @sites.at(site_name).people(), message)
-  claim identical(@sites, old @sites) and @keeps_players(old self, but: none)
-
-  people = @sites.at(site_name).people()
-  for at, name in people {
-    invariant @has_told_just(old self, people[..at], message)
-    invariant identical(@sites, old @sites) and @keeps_players(old self, but: none)
-
-    @tell(edit tx, name, message)
-  }
-}
-
-// Adds a message of one or more lines to a player's outbox.
-pub fn Hall.tell(edit self, edit tx: Tx, name: Name, message: Str) {
-  claim @has_told(old self, name, message)
-  claim every other: Name {
-    other == name or @players.get(other) == (old @players).get(other)
-  }
-
-  claim identical(@sites, old @sites) and @keeps_players(old self, but: none)
-
-  edit outbox = @players.at_to_edit(name).outbox
-  if outbox.is_last { return }
-  outbox.is_last = outbox.text.size + message.size > max_outbox_size
-  outbox.text.add(
-    if outbox.is_last { "You fell too far behind. Goodbye.\n" } else { "{message}\n" }
-  )
-  tx.wake_all(output_added_for(name))
-}
-
-pub fn output_added_for(name: Name) -> tasks.Notify { output_added.derive_from_text(name) }
-
-pub fn Hall.has_output(self, name: Name) -> Bool { not @players.at(name).outbox.text.is_empty() }
-
-pub fn Hall.take_outbox(edit self, name: Name) -> Outbox {
-  claim @keeps_sites(old self, but: none) and @keeps_players(old self, but: none)
-
-  replace(edit @players.at_to_edit(name).outbox, Outbox {})
 }
