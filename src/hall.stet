@@ -1,6 +1,6 @@
 // The state that all connections share, and the commands that change it. A change runs on a draft,
 // so if it fails or panics, the state stays as it was.
-part hall/floods, hall/listing, hall/outboxes, hall_rules
+part hall/floods, hall/listing, hall/outboxes, hall/terms, proofs/hall
 
 import rate_limit { Window, WindowLimit }
 import shared_state { SharedState, Table, Tx, Visitor }

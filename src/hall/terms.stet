@@ -1,5 +1,10 @@
-// The terms that the hall's claims are written in. None of this runs.
+// The terms that the hall's claims are written in. None of this runs. Those that all commands share
+// come first, and then each command's own, in the order that `obey` has them.
 part of hall
+
+spec fn Hall.site_name_of(self, name: Name) -> Name? { (try @players.get(name)).site }
+
+spec fn Hall.site_with(self, name: Name) -> Site? { @sites.get(try @site_name_of(name)) }
 
 // Whether each player is listed by just the site that they're at, and every site has a person.
 spec fn Hall.is_in_order(self) -> Bool {
@@ -19,33 +24,6 @@ spec fn Hall.is_up_to_date(self) -> Bool {
       == (@sites.get(entry.key) is some(site) and listing_of(entry.key, site) == entry.line)
   }
 }
-
-pub proof fn begins_in_order() { claim Hall {}.is_in_order() and Hall {}.is_up_to_date() }
-
-// A game only ever waits for a person who is connected, and at that site to make the move.
-pub proof fn never_waits_for_a_ghost(hall: Hall, site_name: Name, name: Name) {
-  require hall.is_in_order(),
-    hall.sites.get(site_name) is some(site) and site.is_turn_of(:person(name))
-  claim hall.site_name_of(name) == site_name
-}
-
-// Every site has a person who is connected, so no game or computer builder outlasts the last one.
-pub proof fn never_outlasts_its_people(hall: Hall, site_name: Name) {
-  require hall.is_in_order(), hall.sites.has(site_name)
-  claim any name: Name {
-    hall.players.has(name) and hall.site_name_of(name) == site_name
-  }
-
-  // The first person in the line is one.
-  if hall.sites.get(site_name) is some(site)
-      and site.builders.first_where(builder => builder is :person(_)) is some(:person(first)) {
-    prove site.builders.has(:person(first)) and hall.site_name_of(first) == site_name
-  }
-}
-
-spec fn Hall.site_name_of(self, name: Name) -> Name? { (try @players.get(name)).site }
-
-spec fn Hall.site_with(self, name: Name) -> Site? { @sites.get(try @site_name_of(name)) }
 
 // Whether nothing at all has changed, not even an outbox.
 spec fn Hall.keeps_all(self, before: Hall) -> Bool {
@@ -80,9 +58,26 @@ spec fn Hall.keeps_remarks(self, before: Hall, but: Name?) -> Bool {
   }
 }
 
-spec fn Hall.allows_joining(self, name: Name, site_name: Name, now: MonotonicTime) -> Bool {
-  @site_name_of(name) is none
-    and if @sites.get(site_name) is some(site) { @allows_newcomer(site, now) }
+// Whether `message` has been added to this player's outbox, unless their connection is ending.
+spec fn Hall.has_told(self, before: Hall, name: Name, message: Str) -> Bool {
+  before.players.get(name) is some(was)
+    and @players.get(name) is some(player)
+    and player.outbox.is_last
+      == (was.outbox.is_last or was.outbox.text.size + message.size > 64 << 10)
+    and (player.outbox.is_last
+      or player.outbox.text.bytes == was.outbox.text.bytes + message.bytes + "\n".bytes)
+    and if was.outbox.is_last { player.outbox.text == was.outbox.text }
+}
+
+// Whether each of these players has been told once, and nobody else has been told anything.
+spec fn Hall.has_told_just(self, before: Hall, names: [Name], message: Str) -> Bool {
+  every name: Name {
+    if names.has(name) {
+      @has_told(before, name, message)
+    } else {
+      @players.get(name)?.outbox == before.players.get(name)?.outbox
+    }
+  }
 }
 
 spec fn Hall.allows_newcomer(self, site: Site, now: MonotonicTime) -> Bool {
@@ -91,6 +86,47 @@ spec fn Hall.allows_newcomer(self, site: Site, now: MonotonicTime) -> Bool {
       player.outbox.text.size <= 32 << 10
     }
   }
+}
+
+spec fn Hall.allows_joining(self, name: Name, site_name: Name, now: MonotonicTime) -> Bool {
+  @site_name_of(name) is none
+    and if @sites.get(site_name) is some(site) { @allows_newcomer(site, now) }
+}
+
+// Whether this player is now the last in line at that site, and nobody else has moved.
+spec fn Hall.is_after_joining(
+  self,
+  before: Hall,
+  name: Name,
+  site_name: Name,
+  now: MonotonicTime,
+) -> Bool {
+  @site_name_of(name) == site_name
+    and @keeps_players(before, but: name)
+    and @keeps_sites(before, but: site_name)
+    and @sites.get(site_name) is some(site)
+    and if before.sites.get(site_name) is some(was) {
+      site.is_after_joining(was, :person(name), now)
+    } else {
+      site.builders == [Builder.person(name)] and site.newcomers_left(now) == 9
+    }
+}
+
+// Whether this builder has gone from that site, which closed if no other person was there, and
+// nobody else has moved.
+spec fn Hall.is_after_leaving(
+  self,
+  before: Hall,
+  builder: Builder,
+  site_name: Name,
+  now: MonotonicTime,
+) -> Bool {
+  (if builder is :person(name) { @site_name_of(name) is none })
+    and @keeps_players(before, but: builder.as_person())
+    and @keeps_sites(before, but: site_name)
+    and before.sites.get(site_name) is some(was)
+    and @sites.has(site_name) == was.builders.any(other => other != builder and other is :person(_))
+    and if @sites.get(site_name) is some(site) { site.is_after_leaving(was, builder, now) }
 }
 
 spec fn Hall.allows_hiring(self, name: Name, now: MonotonicTime) -> Bool {
@@ -115,25 +151,6 @@ spec fn Hall.allows_firing(self, name: Name, who: Text) -> Bool {
   @site_with(name) is some(site) and site.allows_firing(who)
 }
 
-// Whether this player is now the last in line at that site, and nobody else has moved.
-spec fn Hall.is_after_joining(
-  self,
-  before: Hall,
-  name: Name,
-  site_name: Name,
-  now: MonotonicTime,
-) -> Bool {
-  @site_name_of(name) == site_name
-    and @keeps_players(before, but: name)
-    and @keeps_sites(before, but: site_name)
-    and @sites.get(site_name) is some(site)
-    and if before.sites.get(site_name) is some(was) {
-      site.is_after_joining(was, :person(name), now)
-    } else {
-      site.builders == [Builder.person(name)] and site.newcomers_left(now) == 9
-    }
-}
-
 spec fn Hall.is_after_firing(
   self,
   before: Hall,
@@ -146,23 +163,6 @@ spec fn Hall.is_after_firing(
     and before.site_with(name) is some(was)
     and @site_with(name) is some(site)
     and site.is_after_firing(was, who, now)
-}
-
-// Whether this builder has gone from that site, which closed if no other person was there, and
-// nobody else has moved.
-spec fn Hall.is_after_leaving(
-  self,
-  before: Hall,
-  builder: Builder,
-  site_name: Name,
-  now: MonotonicTime,
-) -> Bool {
-  (if builder is :person(name) { @site_name_of(name) is none })
-    and @keeps_players(before, but: builder.as_person())
-    and @keeps_sites(before, but: site_name)
-    and before.sites.get(site_name) is some(was)
-    and @sites.has(site_name) == was.builders.any(other => other != builder and other is :person(_))
-    and if @sites.get(site_name) is some(site) { site.is_after_leaving(was, builder, now) }
 }
 
 spec fn Hall.allows_start(self, name: Name) -> Bool {
@@ -235,12 +235,6 @@ spec fn Hall.is_after_dismissal(self, before: Hall, asker: Name, now: MonotonicT
 
 spec fn line_of(speaker: Name, remark: Remark) -> Text { "{speaker} says: {remark}" }
 
-// Whatever a builder says, the others see one line of plain text that begins with that name.
-pub proof fn remark_is_one_plain_line(speaker: Name, remark: Remark) {
-  claim line_of(speaker, remark).bytes == speaker.bytes + " says: ".bytes + remark.bytes
-  claim every byte in line_of(speaker, remark).bytes { 32 <= byte <= 126 }
-}
-
 // How many more remarks this player may make now, of five in any ten seconds.
 spec fn Hall.remarks_left(self, name: Name, now: MonotonicTime) -> Int {
   player = @players.get(name) else return 0
@@ -277,63 +271,4 @@ spec fn Hall.is_after_remark(
     and @keeps_sites(before, but: none)
     and before.site_with(speaker) is some(site)
     and @has_told_just(before, site.people(), line_of(speaker, remark))
-}
-
-// Whether `message` has been added to this player's outbox, unless their connection is ending.
-spec fn Hall.has_told(self, before: Hall, name: Name, message: Str) -> Bool {
-  before.players.get(name) is some(was)
-    and @players.get(name) is some(player)
-    and player.outbox.is_last
-      == (was.outbox.is_last or was.outbox.text.size + message.size > 64 << 10)
-    and (player.outbox.is_last
-      or player.outbox.text.bytes == was.outbox.text.bytes + message.bytes + "\n".bytes)
-    and if was.outbox.is_last { player.outbox.text == was.outbox.text }
-}
-
-// Whether each of these players has been told once, and nobody else has been told anything.
-spec fn Hall.has_told_just(self, before: Hall, names: [Name], message: Str) -> Bool {
-  every name: Name {
-    if names.has(name) {
-      @has_told(before, name, message)
-    } else {
-      @players.get(name)?.outbox == before.players.get(name)?.outbox
-    }
-  }
-}
-
-// A site has a person left just if it had one besides the builder who went.
-proof fn one_is_left(builders: [Builder], gone: Builder, people: [Name]) {
-  require every name: Name {
-    people.has(name) == builders.filter(other => other != gone).has(:person(name))
-  }
-
-  claim people.is_empty() != builders.any(other => other != gone and other is :person(_))
-
-  if people.first() is some(person) {
-    prove people.has(person) and builders.has(:person(person)) and gone != :person(person)
-  }
-
-  if builders.first_where(other => other != gone and other is :person(_)) is some(stayer)
-      and stayer is :person(person) {
-    prove people.has(person)
-  }
-}
-
-// A change to one site keeps the hall in order if no person comes or goes.
-proof fn stays_in_order(before: Hall, after: Hall, site_name: Name) {
-  require after.keeps_players(before, but: none), after.keeps_sites(before, but: site_name)
-  require before.sites.get(site_name) is some(was)
-    and after.sites.get(site_name) is some(site)
-    and every name: Name {
-      site.builders.has(:person(name)) == was.builders.has(:person(name))
-    }
-
-  claim if before.is_in_order() { after.is_in_order() }
-
-  if before.is_in_order()
-      and before.sites.get(site_name) is some(was)
-      and was.builders.first_where(builder => builder is :person(_)) is some(first)
-      and first is :person(person) {
-    prove after.sites.get(site_name) is some(site) and site.builders.has(:person(person))
-  }
 }
