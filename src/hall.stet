@@ -192,7 +192,7 @@ fn Hall.lash(edit self, edit tx: Tx, name: Name, pole: Pole, now: MonotonicTime)
   claim succeeds == (old self).allows_move(name, pole)
   claim if fails { @keeps_all(old self) } else { @is_after_move(old self, name, pole, now) }
 
-  @act_at_site(edit tx, @site_of(name), site => site.lash(:person(name), pole, now))
+  @play_pole(edit tx, @site_of(name), :person(name), pole, now)
 }
 
 // Returns each computer builder's move that's due, with the name of its site.
@@ -218,21 +218,29 @@ pub fn Hall.lash_for_computer(
   }
 
   if @sites.get(site_name)?.computer_turn(now) != choice.turn { return }
-  @act_at_site(
-    edit tx,
-    site_name,
-    site => site.lash(:computer(choice.turn.mover), choice.pole, now),
-  ) catch _ {
+  @play_pole(edit tx, site_name, :computer(choice.turn.mover), choice.pole, now) catch _ {
     panic("a computer builder's pole always fits")
   }
+}
 
-  spec was = (old @sites).at(site_name)
-  spec after = @sites.at(site_name)
-  prove was.is_at(choice.turn) and was.has_awaited_computer(1s, now)
-  prove computer.is_best(choice.turn.mover.kind, choice.turn.scaffold, choice.pole)
-  prove was.allows_move(:computer(choice.turn.mover), choice.pole)
-  prove after.is_after_move(was, :computer(choice.turn.mover), choice.pole, now)
-  prove @keeps_players(old self, but: none) and @keeps_sites(old self, but: site_name)
+// A person's move and a computer's are played and announced alike.
+fn Hall.play_pole(
+  edit self,
+  edit tx: Tx,
+  site_name: Name,
+  builder: Builder,
+  pole: Pole,
+  now: MonotonicTime,
+) fails Refused {
+  claim succeeds == ((old @sites).get(site_name) is some(site) and site.allows_move(builder, pole))
+  claim if fails {
+    @keeps_all(old self)
+  } else {
+    @is_after_pole(old self, site_name, builder, pole, now)
+  }
+
+  @act_at_site(edit tx, site_name, site => site.lash(builder, pole, now))
+  proof stays_in_order(old self, self, site_name)
 }
 
 fn Hall.dismiss(edit self, edit tx: Tx, asker: Name, now: MonotonicTime) fails Refused {

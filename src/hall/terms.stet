@@ -58,6 +58,21 @@ spec fn Hall.keeps_remarks(self, before: Hall, but: Name?) -> Bool {
   }
 }
 
+// Whether that site has changed as `rule` says, no other has changed, and no player has moved.
+spec fn Hall.changes_just(
+  self,
+  before: Hall,
+  site_name: Name?,
+  rule: fn(Site, Site) -> Bool,
+) -> Bool {
+  @keeps_players(before, but: none)
+    and @keeps_sites(before, but: site_name)
+    and site_name is some(key)
+    and before.sites.get(key) is some(was)
+    and @sites.get(key) is some(site)
+    and rule(was, site)
+}
+
 // Whether `message` has been added to this player's outbox, unless their connection is ending.
 spec fn Hall.has_told(self, before: Hall, name: Name, message: Str) -> Bool {
   before.players.get(name) is some(was)
@@ -140,11 +155,11 @@ spec fn Hall.is_after_hiring(
   kind: Kind,
   now: MonotonicTime,
 ) -> Bool {
-  @keeps_players(before, but: none)
-    and @keeps_sites(before, but: before.site_name_of(name))
-    and before.site_with(name) is some(was)
-    and @site_with(name) is some(site)
-    and site.is_after_hiring(was, kind, now)
+  @changes_just(
+    before,
+    before.site_name_of(name),
+    (was, site) => site.is_after_hiring(was, kind, now),
+  )
 }
 
 spec fn Hall.allows_firing(self, name: Name, who: Text) -> Bool {
@@ -158,11 +173,11 @@ spec fn Hall.is_after_firing(
   who: Text,
   now: MonotonicTime,
 ) -> Bool {
-  @keeps_players(before, but: none)
-    and @keeps_sites(before, but: before.site_name_of(name))
-    and before.site_with(name) is some(was)
-    and @site_with(name) is some(site)
-    and site.is_after_firing(was, who, now)
+  @changes_just(
+    before,
+    before.site_name_of(name),
+    (was, site) => site.is_after_firing(was, who, now),
+  )
 }
 
 spec fn Hall.allows_start(self, name: Name) -> Bool {
@@ -170,29 +185,33 @@ spec fn Hall.allows_start(self, name: Name) -> Bool {
 }
 
 spec fn Hall.is_after_start(self, before: Hall, name: Name, now: MonotonicTime) -> Bool {
-  @keeps_players(before, but: none)
-    and @keeps_sites(before, but: before.site_name_of(name))
-    and before.site_with(name) is some(was)
-    and @site_with(name) is some(site)
-    and site.is_after_start(was, now)
+  @changes_just(before, before.site_name_of(name), (was, site) => site.is_after_start(was, now))
 }
 
 spec fn Hall.allows_move(self, name: Name, pole: Pole) -> Bool {
   @site_with(name) is some(site) and site.allows_move(:person(name), pole)
 }
 
-// Whether the pole was played in its sender's seat, at their site. What it changed has been
-// announced to the builders there, and to nobody else.
-spec fn Hall.is_after_move(self, before: Hall, name: Name, pole: Pole, now: MonotonicTime) -> Bool {
-  @keeps_players(before, but: none)
-    and @keeps_sites(before, but: before.site_name_of(name))
-    and before.site_with(name) is some(was)
-    and @site_with(name) is some(site)
-    and site.is_after_move(was, :person(name), pole, now)
-    and any message: Text {
-      site.is_news_of_move(was, :person(name), pole, message)
+// Whether the pole was played in that builder's seat, at that site. What it changed has been
+// announced to the people there, and to nobody else.
+spec fn Hall.is_after_pole(
+  self,
+  before: Hall,
+  site_name: Name?,
+  builder: Builder,
+  pole: Pole,
+  now: MonotonicTime,
+) -> Bool {
+  @changes_just(before, site_name, (was, site) => {
+    site.is_after_move(was, builder, pole, now) and any message: Text {
+      site.is_news_of_move(was, builder, pole, message)
         and @has_told_just(before, site.people(), message)
     }
+  })
+}
+
+spec fn Hall.is_after_move(self, before: Hall, name: Name, pole: Pole, now: MonotonicTime) -> Bool {
+  @is_after_pole(before, before.site_name_of(name), :person(name), pole, now)
 }
 
 // Whether the computer builder whose turn it has been for a second has lashed one of its best
@@ -205,19 +224,12 @@ spec fn Hall.is_after_computer_move(
   now: MonotonicTime,
 ) -> Bool {
   turn = choice.turn
-  @keeps_players(before, but: none)
-    and @keeps_sites(before, but: site_name)
-    and before.sites.get(site_name) is some(was)
-    and @sites.get(site_name) is some(site)
+  before.sites.get(site_name) is some(was)
     and was.is_at(turn)
     and was.has_awaited_computer(1s, now)
     and computer.is_best(turn.mover.kind, turn.scaffold, choice.pole)
     and was.allows_move(:computer(turn.mover), choice.pole)
-    and site.is_after_move(was, :computer(turn.mover), choice.pole, now)
-    and any message: Text {
-      site.is_news_of_move(was, :computer(turn.mover), choice.pole, message)
-        and @has_told_just(before, site.people(), message)
-    }
+    and @is_after_pole(before, site_name, :computer(turn.mover), choice.pole, now)
 }
 
 spec fn Hall.allows_dismissal(self, asker: Name, now: MonotonicTime) -> Bool {
