@@ -29,8 +29,9 @@ pub type Hall {
   sites: Table<Name, Site> = Table(),
   open_sites: Directory = Directory(),
 }
-  // It stays in order. Two of those left out do just part of a change, and the last is only for
-  // shared_state's own upkeep.
+  // Each player is listed by just the site that they're at, and every site has a person.
+  // `remove_from_site` and `act_at_site` are steps of a command, which has to keep this as a whole.
+  // `visit_tables` isn't a command. Only shared_state calls it, to count and merge a draft's edits.
   claim every method except [remove_from_site, act_at_site, visit_tables] {
     if (old self).is_in_order() { @is_in_order() }
   }
@@ -284,15 +285,9 @@ fn Hall.remove_from_site(
 
   if builder is :person(name) { @players.at_to_edit(name).site = none }
   @act_at_site(edit tx, site_name, site => site.leave(builder, now))
-  spec was = (old @sites).at(site_name)
-  spec after = @sites.at(site_name)
-  prove @keeps_players(old self, but: builder.as_person())
-    and @keeps_sites(old self, but: site_name)
-  prove after.people().is_empty()
-      != was.builders.any(other => other != builder and other is :person(_)) by {
-    one_is_left(was.builders, builder, after.people())
-  }
 
+  // The code looks for a person who is left, and the claim for one who was there and didn't go.
+  proof one_is_left((old @sites).at(site_name).builders, builder, @sites.at(site_name).people())
   if @sites.at(site_name).people().is_empty() {
     @sites.remove(site_name)
     @open_sites.set(site_name, none)

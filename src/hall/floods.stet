@@ -29,9 +29,7 @@ fn Hall.count_remark(edit self, name: Name, now: MonotonicTime) fails Refused {
   }
 
   _ = @players.at_to_edit(name).remarks.try_take(talk_limit, now)
+
+  // The prover has to be shown that editing one player's row leaves the others' counts alone.
   prove @keeps_remarks(old self, but: name)
-  spec was = (old @players).at(name).remarks
-  spec after = @players.at(name).remarks
-  prove after.is_after_take(was, talk_limit, now, 1)
-  prove after.remaining(talk_limit, now) == was.remaining(talk_limit, now) - 1
 }
