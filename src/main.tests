@@ -29,14 +29,58 @@ fn sign_in(names: [Str]) {
   }
 }
 
-// Returns the news of the new game, which everyone has read.
-fn start_game(site: Str, names: [Str]) -> Text {
-  sign_in(names)
-  for name in names { _ = send(name, "join {site}") }
+// Has these players read all that they've been sent.
+fn catch_up(names: [Str]) {
   for name in names { _ = receive(name) }
-  started = send(names[0], "start")
-  for name in names[1..] { expect receive(name) == started }
-  started
+}
+
+// Has these players sign in, join a site in this order, and read the news of that.
+fn gather(names: [Str], at: Str = "pagoda") {
+  sign_in(names)
+  for name in names {
+    expect send(name, "join {at}").starts_with("{name} joined. ")
+  }
+
+  catch_up(names[..names.size - 1])
+}
+
+fn hire(hirer: Str, kinds: [Str]) {
+  for kind in kinds {
+    expect send(hirer, "hire {kind}").starts_with("{hirer} hired {kind}-")
+  }
+}
+
+// Starts a game, and checks that all its people hear that it's to be played in this order. Unless
+// there's a `starter`, it's the first of them who types `start`.
+fn start_game(order: [Str], starter: Str? = none) {
+  people = order.filter(name => not name.contains("-"))
+  sender = starter else people[0]
+  catch_up(people)
+  started = send(sender, "start")
+  for seat, name in order {
+    expect started.contains("[{"ABCD"[seat..seat + 1]}] {name} 0\n")
+  }
+
+  expect started.count("[") == order.size
+  expect started.ends_with("\nIt's {order[0]}'s turn.\n")
+  for name in people.filter(name => name != sender) { expect receive(name) == started }
+}
+
+// Sends each line on its connection, all at once and in every order. Returns what each is sent.
+fn race(racers: [(Str, Text)]) -> List<Text> {
+  simulate(only: [], () => tasks.map(racers, ((connection, line)) => send(connection, line)))
+}
+
+// Has a builder go from their site, and returns what the witness is then sent. In a dismissal, it's
+// the witness who asks.
+fn see_out(name: Str, exit: Exit, witness: Str) -> Text {
+  match exit {
+    :leave => _ = send(name, "leave")
+    :disconnect => close(name)
+    :dismissal => return send(witness, "dismiss")
+  }
+
+  receive(witness)
 }
 
 test "a player is asked until they give a good name that's free" with scenarios {
@@ -51,7 +95,7 @@ test "a player is asked until they give a good name that's free" with scenarios 
 
 test "of those who ask for a name at once, one gets it" with scenarios {
   with_server(() => {
-    replies = simulate(only: [], () => tasks.map_index(3, i => send("client-{i}", "ann")))
+    replies = race([("first", "ann"), ("second", "ann"), ("third", "ann")])
     expect replies.count(reply => reply.contains("Hello, ann.")) == 1
     expect replies.count(reply => reply.contains("That name is taken.")) == 2
   })
@@ -95,7 +139,8 @@ test "players gather at a site, which closes when the last one goes" with scenar
   with_server(() => {
     sign_in(["ann", "bob", "cy"])
     expect send("ann", "leave") == "You aren't at a site. Join one, as in: join pagoda\n"
-    expect send("ann", "join pagoda").starts_with("ann joined. Builders here: ann.")
+    expect send("ann", "join pagoda")
+      == "ann joined. Builders here: ann. Wait for another, or type: hire apprentice\n"
     expect send("ann", "join tower") == "You're already at pagoda.\n"
     joined = send("bob", "join pagoda")
     expect joined.starts_with("bob joined. Builders here: ann, bob.")
@@ -113,7 +158,7 @@ test "of five who join a site at once, four get in" with scenarios {
   with_server(() => {
     names: List<Str> = ["ann", "bob", "cy", "di", "ed"]
     sign_in(names)
-    replies = simulate(only: [], () => tasks.map(names, name => send(name, "join pagoda")))
+    replies = race(names.map(name => (name, "join pagoda")))
     expect replies.count(reply => reply == "That site is full.\n") == 1
   })
 }
@@ -130,8 +175,10 @@ test "a typo gets advice, and the connection stays open" with scenarios {
 
 test "both builders see each move, and nobody else does" with scenarios {
   with_server(() => {
-    _ = start_game("tower", ["cy", "di"])
-    expect start_game("pagoda", ["ann", "bob"]).ends_with("\nIt's ann's turn.\n")
+    gather(["cy", "di"], at: "tower")
+    start_game(["cy", "di"])
+    gather(["ann", "bob"])
+    start_game(["ann", "bob"])
     expect send("ann", "a0 b1") == receive("bob")
     captured = send("bob", "lash b1 c0")
     expect captured == """
@@ -155,9 +202,10 @@ test "both builders see each move, and nobody else does" with scenarios {
 
 test "a refused command is explained to its sender alone, and changes nothing" with scenarios {
   with_server(() => {
-    _ = start_game("pagoda", ["ann", "bob"])
+    gather(["ann", "bob"])
+    start_game(["ann", "bob"])
     _ = send("ann", "a0 a1")
-    _ = receive("bob")
+    catch_up(["bob"])
     before = send("ann", "board")
     expect send("ann", "b0 a1") == "Wait, it's bob's turn.\n"
     expect send("bob", "a1 a0") == "There's a pole there already.\n"
@@ -180,10 +228,11 @@ test "of the builders who race for one joint, only the one whose turn it is gets
     with scenarios {
   with_server(() => {
     names: List<Str> = ["ann", "bob", "cy"]
-    _ = start_game("pagoda", names)
+    gather(names)
+    start_game(names)
     _ = send("ann", "a0 b1")
-    _ = simulate(only: [], () => tasks.map(names, name => send(name, "b0 b1")))
-    _ = receive("ann")
+    _ = race(names.map(name => (name, "b0 b1")))
+    catch_up(["ann"])
     board = send("ann", "board")
     expect ["[A] ann 0", "[B] bob 1", "[C] cy 0", "cy's turn"].all(part => board.contains(part))
   })
@@ -191,7 +240,8 @@ test "of the builders who race for one joint, only the one whose turn it is gets
 
 test "a game goes on without a builder who disconnects, until one is left" with scenarios {
   with_server(() => {
-    _ = start_game("pagoda", ["ann", "bob", "cy"])
+    gather(["ann", "bob", "cy"])
+    start_game(["ann", "bob", "cy"])
     close("ann")
     news = receive("bob")
     expect news.starts_with("ann left.") and news.ends_with("It's bob's turn.\n")
@@ -207,7 +257,8 @@ test "a game goes on without a builder who disconnects, until one is left" with 
 
 test "a builder who stalls for five minutes can be dismissed, and no sooner" with scenarios {
   with_server(() => {
-    _ = start_game("pagoda", ["ann", "bob", "cy", "di"])
+    gather(["ann", "bob", "cy", "di"])
+    start_game(["ann", "bob", "cy", "di"])
     wait(20m)
     expect send("ann", "dismiss") == "It's your own turn.\n"
     _ = send("ann", "a0 a1")
@@ -218,7 +269,7 @@ test "a builder who stalls for five minutes can be dismissed, and no sooner" wit
     _ = send("bob", "board\na0 a1")
     _ = send("di", "leave")
     wait(1m)
-    _ = receive("cy")
+    catch_up(["cy"])
     news = send("cy", "dismiss")
     expect news.starts_with("cy dismissed bob for taking too long.\nbob left.\n")
     expect news.ends_with("It's cy's turn.\n")
@@ -229,15 +280,11 @@ test "a builder who stalls for five minutes can be dismissed, and no sooner" wit
 
 test "a builder who is handed the turn gets five minutes of their own" with scenarios {
   with_server(() => {
-    _ = start_game("pagoda", ["ann", "bob", "cy", "di"])
+    gather(["ann", "bob", "cy", "di"])
+    start_game(["ann", "bob", "cy", "di"])
     wait(10m)
-    match each(Exit.all) {
-      :leave => _ = send("ann", "leave")
-      :disconnect => close("ann")
-      :dismissal => _ = send("di", "dismiss")
-    }
-
-    _ = receive("cy")
+    _ = see_out("ann", each(Exit.all), witness: "di")
+    catch_up(["cy"])
     wait(4m + 50s)
     expect send("cy", "dismiss").starts_with("Give bob another ")
     wait(10s)
@@ -247,10 +294,10 @@ test "a builder who is handed the turn gets five minutes of their own" with scen
 
 test "two builders who dismiss at once send away only the staller" with scenarios {
   with_server(() => {
-    askers: List<Str> = ["cy", "di"]
-    _ = start_game("pagoda", ["ann", "bob", "cy", "di"])
+    gather(["ann", "bob", "cy", "di"])
+    start_game(["ann", "bob", "cy", "di"])
     wait(5m)
-    _ = simulate(only: [], () => tasks.map(askers, name => send(name, "dismiss")))
+    _ = race([("cy", "dismiss"), ("di", "dismiss")])
     news = receive("bob")
     expect news.count("dismissed") == 1 and news.ends_with("It's bob's turn.\n")
   })
@@ -259,18 +306,6 @@ test "two builders who dismiss at once send away only the staller" with scenario
 fn rejoin(name: Str) -> Text {
   expect send(name, "leave").ends_with("You left pagoda.\n")
   send(name, "join pagoda")
-}
-
-// Starts a game, and checks that it's lettered in this order and that the first builder opens it.
-fn expect_start(connection: Str, order: [Str]) {
-  _ = receive(connection)
-  started = send(connection, "start")
-  for seat, name in order {
-    expect started.contains("[{"ABCD"[seat..seat + 1]}] {name} 0\n")
-  }
-
-  expect started.count("[") == order.size
-  expect started.ends_with("\nIt's {order[0]}'s turn.\n")
 }
 
 fn play_to_the_top(order: [Str]) {
@@ -283,133 +318,140 @@ fn lash_first(name: Str) {
   expect send(name, "e0 e1").contains("{name} lashed e0 e1.\n")
 }
 
-// Starts a game at pagoda, and has the first of these builders lash a pole.
-fn open_game(names: [Str]) {
-  _ = start_game("pagoda", names)
-  lash_first(names[0])
-  for name in names[1..] { _ = receive(name) }
-}
-
 test "an opener who gives up and joins again doesn't open the rematch" with scenarios {
   with_server(() => {
-    open_game(["ann", "bob"])
+    gather(["ann", "bob"])
+    start_game(["ann", "bob"])
+    lash_first("ann")
     _ = rejoin("ann")
-    expect_start("ann", ["bob", "ann"])
+    start_game(["bob", "ann"], starter: "ann")
     lash_first("bob")
     _ = rejoin("bob")
-    expect_start("bob", ["ann", "bob"])
+    start_game(["ann", "bob"], starter: "bob")
   })
 }
 
 test "a builder who gives up and joins again can open the rematch" with scenarios {
   with_server(() => {
-    open_game(["ann", "bob"])
+    gather(["ann", "bob"])
+    start_game(["ann", "bob"])
+    lash_first("ann")
     _ = rejoin("bob")
-    expect_start("bob", ["bob", "ann"])
+    start_game(["bob", "ann"])
   })
 }
 
 test "the last opener is known by name after disconnecting" with scenarios {
   with_server(() => {
-    open_game(["ann", "bob"])
+    gather(["ann", "bob"])
+    start_game(["ann", "bob"])
+    lash_first("ann")
+    catch_up(["bob"])
     close("ann")
     expect receive("bob").starts_with("ann left.")
-    expect send("again", "ANN\njoin pagoda").contains("Builders here: bob, ann.")
-    expect_start("again", ["bob", "ann"])
+    expect send("ann", "ANN\njoin pagoda").contains("Builders here: bob, ann.")
+    start_game(["bob", "ann"], starter: "ann")
   })
 }
 
 test "when the opener goes home, the next builder opens, and so on in turn" with scenarios {
   with_server(() => {
-    open_game(["ann", "bob", "cy"])
+    gather(["ann", "bob", "cy"])
+    start_game(["ann", "bob", "cy"])
+    lash_first("ann")
     _ = send("ann", "leave")
     play_to_the_top(["bob", "cy"])
-    expect_start("cy", ["bob", "cy"])
+    start_game(["bob", "cy"], starter: "cy")
     play_to_the_top(["bob", "cy"])
-    expect_start("cy", ["cy", "bob"])
+    start_game(["cy", "bob"])
   })
 }
 
 test "neither a refused start nor a newcomer takes a builder's go at opening" with scenarios {
   with_server(() => {
-    open_game(["ann", "bob"])
+    gather(["ann", "bob"])
+    start_game(["ann", "bob"])
+    lash_first("ann")
     _ = send("ann", "leave")
-    _ = receive("bob")
+    catch_up(["bob"])
     expect send("bob", "start") == "A game needs 2 to 4 builders.\n"
-    sign_in(["dee"])
-    _ = send("dee", "join pagoda")
-    expect_start("dee", ["bob", "dee"])
+    gather(["dee"])
+    start_game(["bob", "dee"], starter: "dee")
   })
 }
 
 test "an opener who was dismissed joins again at the back" with scenarios {
   with_server(() => {
-    open_game(["ann", "bob", "cy"])
+    gather(["ann", "bob", "cy"])
+    start_game(["ann", "bob", "cy"])
+    lash_first("ann")
     _ = send("bob", "a0 a1")
     _ = send("cy", "b0 b1")
-    _ = receive("bob")
+    catch_up(["bob"])
     wait(5m)
     expect send("bob", "dismiss").starts_with("bob dismissed ann")
     _ = send("cy", "leave")
     expect receive("bob").contains("bob wins")
     _ = send("ann", "join pagoda")
     _ = send("cy", "join pagoda")
-    expect_start("ann", ["bob", "ann", "cy"])
+    start_game(["bob", "ann", "cy"], starter: "ann")
   })
 }
 
 test "the last opener goes to the back even after everyone has joined again" with scenarios {
   with_server(() => {
-    open_game(["ann", "bob"])
+    gather(["ann", "bob"])
+    start_game(["ann", "bob"])
+    lash_first("ann")
     _ = rejoin("ann")
     expect rejoin("bob").contains("Builders here: ann, bob.")
-    expect_start("bob", ["bob", "ann"])
+    start_game(["bob", "ann"])
   })
 }
 
 test "a builder who keeps coming and going can't get another disconnected" with scenarios {
   with_server(() => {
-    _ = start_game("pagoda", ["ann", "bob"])
+    gather(["ann", "bob"])
+    start_game(["ann", "bob"])
 
     // With no limit, this would make news faster than bob's connection carries it.
     _ = send("ann", "leave\njoin pagoda\n".repeat(3000) + "leave")
     expect not receive("bob").ends_with("Goodbye.\n")
     wait(1m)
     expect send("ann", "join pagoda").contains("Builders here: bob, ann.")
-    expect_start("bob", ["bob", "ann"])
+    start_game(["bob", "ann"])
   })
 }
 
 test "a site that has closed forgets who opened" with scenarios {
   with_server(() => {
     names: List<Str> = ["ann", "bob"]
-    open_game(names)
+    gather(names)
+    start_game(names)
+    lash_first("ann")
     for name in names { _ = send(name, "leave") }
     for name in names { _ = send(name, "join pagoda") }
-    expect_start("ann", names)
+    start_game(names)
   })
 }
 
 test "builders who start a rematch at once pass the first move on just once" with scenarios {
   with_server(() => {
     names: List<Str> = ["ann", "bob", "cy"]
-    _ = start_game("pagoda", names)
+    gather(names)
+    start_game(names)
     play_to_the_top(names)
-    replies = simulate(only: [], () => tasks.map(names, name => send(name, "start")))
+    replies = race(names.map(name => (name, "start")))
     expect replies.count(reply => reply.contains("The game has already started.")) == 2
     expect send("ann", "board").ends_with("It's bob's turn.\n")
   })
 }
 
-// The builders join in this order and play a whole game, which the first of them opens.
-fn play_first_game(names: [Str]) {
-  _ = start_game("pagoda", names)
-  play_to_the_top(names)
-}
-
 test "starting a game and giving it up doesn't take another builder's go" with scenarios {
   with_server(() => {
-    play_first_game(["ann", "bob"])
+    gather(["ann", "bob"])
+    start_game(["ann", "bob"])
+    play_to_the_top(["ann", "bob"])
     news = send("ann", "start\nleave\njoin pagoda\nstart")
     expect news.count("A new game!") == 2 and news.ends_with("\nIt's bob's turn.\n")
     board = send("ann", "board")
@@ -419,96 +461,105 @@ test "starting a game and giving it up doesn't take another builder's go" with s
 
 test "nor does starting games and disconnecting, again and again" with scenarios {
   with_server(() => {
-    play_first_game(["ann", "bob"])
-    connections: List<Str> = ["ann", "second", "third", "fourth"]
-    for at in 0..3 {
-      expect send(connections[at], "start").contains("A new game!")
-      close(connections[at])
+    gather(["ann", "bob"])
+    start_game(["ann", "bob"])
+    play_to_the_top(["ann", "bob"])
+    for _ in 0..3 {
+      expect send("ann", "start").contains("A new game!")
+      close("ann")
       expect receive("bob").contains("ann left.")
-      expect send(connections[at + 1], "ann\njoin pagoda").contains("Builders here: bob, ann.")
+      expect send("ann", "ann\njoin pagoda").contains("Builders here: bob, ann.")
     }
 
-    expect_start("fourth", ["bob", "ann"])
+    start_game(["bob", "ann"], starter: "ann")
   })
 }
 
 test "a site whose only game had no pole has no last opener" with scenarios {
   with_server(() => {
-    sign_in(["ann", "bob"])
-    _ = send("ann", "join pagoda")
-    _ = send("bob", "join pagoda")
-    expect_start("bob", ["ann", "bob"])
+    gather(["ann", "bob"])
+    start_game(["ann", "bob"], starter: "bob")
     _ = rejoin("bob")
-    expect_start("bob", ["ann", "bob"])
+    start_game(["ann", "bob"], starter: "bob")
   })
 }
 
 test "one pole opens a game, even if it's then given up" with scenarios {
   with_server(() => {
-    play_first_game(["ann", "bob"])
-    expect_start("ann", ["bob", "ann"])
+    gather(["ann", "bob"])
+    start_game(["ann", "bob"])
+    play_to_the_top(["ann", "bob"])
+    start_game(["bob", "ann"], starter: "ann")
     expect send("bob", "a0 a1").contains("bob lashed a0 a1.")
     _ = rejoin("ann")
-    expect_start("ann", ["ann", "bob"])
+    start_game(["ann", "bob"])
   })
 }
 
 test "a refused move doesn't open a game" with scenarios {
   with_server(() => {
-    play_first_game(["ann", "bob"])
-    expect_start("ann", ["bob", "ann"])
+    gather(["ann", "bob"])
+    start_game(["ann", "bob"])
+    play_to_the_top(["ann", "bob"])
+    start_game(["bob", "ann"], starter: "ann")
     expect send("bob", "a1 a2").ends_with("That's too high. Poles can reach level 1 for now.\n")
     _ = rejoin("ann")
-    expect_start("ann", ["bob", "ann"])
+    start_game(["bob", "ann"], starter: "ann")
   })
 }
 
 test "a builder stays due when both of the others give up before the first pole" with scenarios {
   with_server(() => {
-    play_first_game(["ann", "bob", "cy"])
-    expect_start("ann", ["bob", "cy", "ann"])
+    gather(["ann", "bob", "cy"])
+    start_game(["ann", "bob", "cy"])
+    play_to_the_top(["ann", "bob", "cy"])
+    start_game(["bob", "cy", "ann"], starter: "ann")
     for name in ["ann", "cy"] { _ = send(name, "leave") }
     for name in ["ann", "cy"] { _ = send(name, "join pagoda") }
-    expect_start("cy", ["bob", "ann", "cy"])
+    start_game(["bob", "ann", "cy"], starter: "cy")
   })
 }
 
 test "a builder who is handed the first move opens that game" with scenarios {
   with_server(() => {
-    play_first_game(["ann", "bob", "cy"])
-    expect_start("ann", ["bob", "cy", "ann"])
+    gather(["ann", "bob", "cy"])
+    start_game(["ann", "bob", "cy"])
+    play_to_the_top(["ann", "bob", "cy"])
+    start_game(["bob", "cy", "ann"], starter: "ann")
     _ = send("bob", "leave")
     play_to_the_top(["cy", "ann"])
     _ = send("bob", "join pagoda")
-    expect_start("bob", ["ann", "bob", "cy"])
+    start_game(["ann", "bob", "cy"], starter: "bob")
   })
 }
 
 test "a last opener who is handed the first move opens again, but not a third time" with scenarios {
   with_server(() => {
-    play_first_game(["ann", "bob"])
+    gather(["ann", "bob"])
+    start_game(["ann", "bob"])
+    play_to_the_top(["ann", "bob"])
     _ = rejoin("ann")
-    sign_in(["cy"])
-    _ = send("cy", "join pagoda")
-    expect_start("cy", ["bob", "ann", "cy"])
+    gather(["cy"])
+    start_game(["bob", "ann", "cy"], starter: "cy")
     _ = send("bob", "leave")
     expect receive("ann").ends_with("\nIt's ann's turn.\n")
     play_to_the_top(["ann", "cy"])
     _ = send("bob", "join pagoda")
-    expect_start("bob", ["cy", "bob", "ann"])
+    start_game(["cy", "bob", "ann"], starter: "bob")
   })
 }
 
 test "a first pole that races with the other builder's leaving counts just if it's accepted"
     with scenarios {
   with_server(() => {
-    play_first_game(["ann", "bob"])
-    expect_start("ann", ["bob", "ann"])
-    racers: List<(Str, Str)> = [("ann", "leave"), ("bob", "a0 a1")]
-    replies = simulate(only: [], () => tasks.map(racers, ((name, line)) => send(name, line)))
+    gather(["ann", "bob"])
+    start_game(["ann", "bob"])
+    play_to_the_top(["ann", "bob"])
+    start_game(["bob", "ann"], starter: "ann")
+    replies = race([("ann", "leave"), ("bob", "a0 a1")])
     _ = send("ann", "join pagoda")
     is_opened = replies[1].contains("bob lashed a0 a1.")
-    expect_start("ann", if is_opened { ["ann", "bob"] } else { ["bob", "ann"] })
+    start_game(if is_opened { ["ann", "bob"] } else { ["bob", "ann"] }, starter: "ann")
   })
 }
 
@@ -519,18 +570,20 @@ fn expect_news(model: Referee, headline: Str, reader: Str, news: Str) {
   for name in model.people().filter(name => name != reader) { expect receive(name) == news }
 }
 
-fn see_out(edit model: Referee, name: Text, exit: Exit) {
-  staller = model.waiting[0]
+// Has a builder go, from both the game and the model. Only the one who has the turn can be
+// dismissed.
+fn play_an_exit(edit model: Referee, name: Text, exit: Exit) {
+  is_dismissed = exit == :dismissal and name == model.waiting[0]
   model.leave(name)
-  reader = model.waiting[0]
-  if exit == :dismissal and name == staller {
+  reader = model.people()[0]
+  if is_dismissed {
     wait(5m)
     headline = "{reader} dismissed {name} for taking too long.\n{name} left."
-    return expect_news(model, headline, reader, send(reader, "dismiss"))
+    return expect_news(model, headline, reader, see_out(name, exit, reader))
   }
 
-  if exit == :disconnect { close(name) } else { _ = send(name, "leave") }
-  expect_news(model, "{name} left.", reader, receive(reader))
+  news = see_out(name, if exit == :dismissal { :leave } else { exit }, reader)
+  expect_news(model, "{name} left.", reader, news)
 }
 
 test "all that's announced in a random game is what a plain referee says" (seed: u32)
@@ -539,11 +592,13 @@ test "all that's announced in a random game is what a plain referee says" (seed:
     var rng = random.new(seed)
     names: List<Text> = ["ann", "bob", "cy", "di"]
     var model = Referee(names[..rng.between(2, 4)])
-    _ = start_game("pagoda", model.names.map(name => name[..]))
+    order = model.names.map(name => name[..])
+    gather(order)
+    start_game(order)
     while not model.is_over() {
       anyone = rng.choice(model.waiting) else panic("nobody is left")
       if rng.below(60) == 0 {
-        see_out(edit model, anyone, rng.choice(Exit.all) else panic("no exits"))
+        play_an_exit(edit model, anyone, rng.choice(Exit.all) else panic("no exits"))
         continue
       }
 
@@ -565,19 +620,9 @@ test "all that's announced in a random game is what a plain referee says" (seed:
 const nowhere = "You aren't at a site. Join one, as in: join pagoda\n"
 const under_way = "A game is under way at that site.\n"
 
-// Has ann join a fresh site, pagoda, and hire these kinds of computer builder.
-fn ann_hires(kinds: [Str]) {
-  sign_in(["ann"])
-  expect send("ann", "join pagoda")
-    == "ann joined. Builders here: ann. Wait for another, or type: hire apprentice\n"
-  for kind in kinds {
-    expect send("ann", "hire {kind}").starts_with("ann hired {kind}-")
-  }
-}
-
 test "a computer builder takes a place at the back, and a number at its own site" with scenarios {
   with_server(() => {
-    ann_hires([])
+    gather(["ann"])
     expect send("ann", "hire master")
       == "ann hired master-1. Builders here: ann, master-1. Type start to play.\n"
     _ = send("ann", "HIRE Apprentice")
@@ -593,7 +638,8 @@ test "a computer builder takes a place at the back, and a number at its own site
 
 test "hiring is refused without a kind, away from a site and during a game" with scenarios {
   with_server(() => {
-    ann_hires(["master"])
+    gather(["ann"])
+    hire("ann", ["master"])
     sign_in(["bob"])
     for line in ["hire", "hire wizard", "hire master now"] {
       for name in ["ann", "bob"] {
@@ -602,7 +648,7 @@ test "hiring is refused without a kind, away from a site and during a game" with
     }
 
     expect send("bob", "hire master") == nowhere
-    expect_start("ann", ["ann", "master-1"])
+    start_game(["ann", "master-1"])
     expect send("ann", "hire master") == under_way
     help = send("ann", "help")
     expect help.contains("hire apprentice (") and help.contains("hire master (")
@@ -612,22 +658,19 @@ test "hiring is refused without a kind, away from a site and during a game" with
 test "of those who hire and join at once, only as many get a place as there's room for"
     with scenarios {
   with_server(() => {
-    ann_hires(["master"])
-    sign_in(["bob", "cy"])
-    _ = send("bob", "join pagoda")
-    racers: List<(Str, Str)> = [
-      ("ann", "hire master"),
-      ("bob", "hire master"),
-      ("cy", "join pagoda"),
-    ]
-    replies = simulate(only: [], () => tasks.map(racers, ((name, line)) => send(name, line)))
+    gather(["ann"])
+    hire("ann", ["master"])
+    gather(["bob"])
+    sign_in(["cy"])
+    replies = race([("ann", "hire master"), ("bob", "hire master"), ("cy", "join pagoda")])
     expect replies.count(reply => reply.contains("That site is full.")) == 2
   })
 }
 
 test "a site closes with its last person, and its computer builders go too" with scenarios {
   with_server(() => {
-    ann_hires(["master", "apprentice"])
+    gather(["ann"])
+    hire("ann", ["master", "apprentice"])
     sign_in(["bob"])
     if each(false, true) { _ = send("ann", "start") }
     if each(false, true) { close("ann") } else { _ = send("ann", "leave") }
@@ -639,7 +682,8 @@ test "a site closes with its last person, and its computer builders go too" with
 
 test "a fired builder frees its place and its number" with scenarios {
   with_server(() => {
-    ann_hires(["master", "apprentice", "master"])
+    gather(["ann"])
+    hire("ann", ["master", "apprentice", "master"])
     sign_in(["bob"])
     expect send("ann", "FIRE Master-1") == "ann fired master-1.\n"
     expect send("bob", "sites") == "pagoda: ann, apprentice-1, master-2\n"
@@ -650,7 +694,7 @@ test "a fired builder frees its place and its number" with scenarios {
     // It needn't be fired by whoever hired it.
     _ = send("ann", "fire master-2")
     _ = send("bob", "join pagoda")
-    _ = receive("ann")
+    catch_up(["ann"])
     expect send("bob", "fire apprentice-1") == "bob fired apprentice-1.\n"
     expect receive("ann") == "bob fired apprentice-1.\n"
   })
@@ -658,7 +702,7 @@ test "a fired builder frees its place and its number" with scenarios {
 
 test "only a computer builder at my site can be fired, and not during a game" with scenarios {
   with_server(() => {
-    ann_hires([])
+    gather(["ann"])
     sign_in(["bob", "cy"])
     _ = send("cy", "join tower\nhire master")
     for line in ["fire", "fire master-1 now"] {
@@ -681,9 +725,7 @@ test "only a computer builder at my site can be fired, and not during a game" wi
 
 test "a builder who keeps hiring and firing can't get another disconnected" with scenarios {
   with_server(() => {
-    ann_hires([])
-    sign_in(["bob"])
-    _ = send("bob", "join pagoda")
+    gather(["ann", "bob"])
 
     // With no limit, this would make news faster than bob's connection carries it.
     _ = send("ann", "hire master\nfire master-1\n".repeat(3000) + "leave")
@@ -719,8 +761,9 @@ fn ann_opens() -> MonotonicTime {
 test "a computer builder moves one to two seconds into its turn, whatever is typed" with scenarios {
   with_server(() => {
     kind = each("master", "apprentice")
-    ann_hires([kind])
-    expect_start("ann", ["ann", "{kind}-1"])
+    gather(["ann"])
+    hire("ann", [kind])
+    start_game(["ann", "{kind}-1"])
     wait(each(0s, 30ms, 70ms, 10s))
     began = ann_opens()
     expect send("ann", "b0 a1") == "Wait, it's {kind}-1's turn.\n"
@@ -733,20 +776,13 @@ test "a computer builder moves one to two seconds into its turn, whatever is typ
 
 test "a computer builder that's handed the turn moves one to two seconds later" with scenarios {
   with_server(() => {
-    ann_hires([])
-    sign_in(["bob"])
-    _ = send("bob", "join pagoda")
+    gather(["ann", "bob"])
     _ = send("ann", "hire apprentice")
-    expect_start("ann", ["ann", "bob", "apprentice-1"])
+    start_game(["ann", "bob", "apprentice-1"])
     _ = ann_opens()
     wait(5m)
     began = Clock.monotonic()
-    match each(Exit.all) {
-      :leave => _ = send("bob", "leave")
-      :disconnect => close("bob")
-      :dismissal => _ = send("ann", "dismiss")
-    }
-
+    _ = see_out("bob", each(Exit.all), witness: "ann")
     heard = await_move("ann", "apprentice-1", began)
     expect heard.contains("apprentice-1 lashed b0 a1 and captured a1 for 1 point!\n")
     expect heard.ends_with("\nIt's ann's turn.\n")
@@ -755,10 +791,10 @@ test "a computer builder that's handed the turn moves one to two seconds later" 
 
 test "a computer builder's wait goes on when others leave, even its hirer" with scenarios {
   with_server(() => {
-    ann_hires(["master"])
-    sign_in(["bob", "cy"])
-    for name in ["bob", "cy"] { _ = send(name, "join pagoda") }
-    expect_start("ann", ["ann", "master-1", "bob", "cy"])
+    gather(["ann"])
+    hire("ann", ["master"])
+    gather(["bob", "cy"])
+    start_game(["ann", "master-1", "bob", "cy"])
     began = ann_opens()
     wait(500ms)
     close("cy")
@@ -770,12 +806,13 @@ test "a computer builder's wait goes on when others leave, even its hirer" with 
 
 test "a game that was given up leaves no move behind for the next" with scenarios {
   with_server(() => {
-    ann_hires(["master", "master"])
-    expect_start("ann", ["ann", "master-1", "master-2"])
+    gather(["ann"])
+    hire("ann", ["master", "master"])
+    start_game(["ann", "master-1", "master-2"])
     _ = ann_opens()
     expect rejoin("ann").starts_with("ann joined. Builders here: ann. ")
     _ = send("ann", "hire master")
-    expect_start("ann", ["ann", "master-1"])
+    start_game(["ann", "master-1"])
     wait(10m)
     expect receive("ann") == ""
     expect send("ann", "board").contains("Freedom left: 60")
@@ -784,7 +821,8 @@ test "a game that was given up leaves no move behind for the next" with scenario
 
 test "nor does it hurry the next game's computer builder" with scenarios {
   with_server(() => {
-    ann_hires(["master"])
+    gather(["ann"])
+    hire("ann", ["master"])
     _ = send("ann", "start\na0 a1")
     wait(800ms)
     began = Clock.monotonic()
@@ -795,8 +833,9 @@ test "nor does it hurry the next game's computer builder" with scenarios {
 
 test "computer builders move in turn, and then wait for a person however long" with scenarios {
   with_server(() => {
-    ann_hires(["master", "master"])
-    expect_start("ann", ["ann", "master-1", "master-2"])
+    gather(["ann"])
+    hire("ann", ["master", "master"])
+    start_game(["ann", "master-1", "master-2"])
     expect await_move("ann", "master-1", ann_opens()).starts_with("master-1 lashed b0 a1 ")
     expect await_move("ann", "master-2", last_heard()).ends_with("It's ann's turn.\n")
     wait(10m)
@@ -832,7 +871,7 @@ fn play_a_move(edit model: Referee, edit rng: random.Rng, edit began: MonotonicT
 }
 
 fn play_out(order: [Str], edit rng: random.Rng) {
-  expect_start("ann", order)
+  start_game(order)
   var model = Referee(order.map(name => Text(name))), began = last_heard()
   while not model.is_over() { play_a_move(edit model, edit rng, edit began) }
 }
@@ -841,7 +880,8 @@ test "a computer builder opens in its turn, and is the last opener by name once 
     with scenarios {
   with_server(() => {
     var rng = random.new(1)
-    ann_hires(["master"])
+    gather(["ann"])
+    hire("ann", ["master"])
     play_out(["ann", "master-1"], edit rng)
     _ = send("ann", "fire master-1\nhire master")
     play_out(["master-1", "ann"], edit rng)
@@ -849,7 +889,7 @@ test "a computer builder opens in its turn, and is the last opener by name once 
     play_out(["ann", "master-1"], edit rng)
 
     // It stays for the next game without being hired again.
-    expect_start("ann", ["master-1", "ann"])
+    start_game(["master-1", "ann"])
   })
 }
 
@@ -859,11 +899,10 @@ test "in a random game with computer builders, each moves on time and as the ref
   set_time_limit(120s)
   with_server(() => {
     var rng = random.new(seed), names: List<Text> = ["ann"]
-    ann_hires([])
+    gather(["ann"])
     for person in ["bob", "cy", "di"][..rng.between(1, 3)] {
       if rng.below(3) == 0 {
-        sign_in([person])
-        _ = send(person, "join pagoda")
+        gather([person])
         names.push(person)
       } else {
         kind = if rng.below(2) == 0 { "master" } else { "apprentice" }
@@ -873,7 +912,7 @@ test "in a random game with computer builders, each moves on time and as the ref
     }
 
     var model = Referee(names)
-    for name in model.people() { _ = receive(name) }
+    catch_up(model.people().map(name => name[..]))
     started = send("ann", "start")
     var began = last_heard()
     for name in model.people()[1..] { expect receive(name) == started }
@@ -885,10 +924,7 @@ test "in a random game with computer builders, each moves on time and as the ref
       }
 
       if leaver == model.waiting[0] { began = Clock.monotonic() }
-      model.leave(leaver)
-      close(leaver)
-      reader = model.people()[0]
-      expect_news(model, "{leaver} left.", reader, receive(reader))
+      play_an_exit(edit model, leaver, :disconnect)
     }
   })
 }
@@ -916,12 +952,15 @@ test "a computer builder's games differ, as it may open with any of the 13 poles
 const say_what = "Say what, as in: say good luck\n"
 const not_plain = "Use only plain letters, digits and punctuation.\n"
 
-// ann and then bob join pagoda, cy is alone at tower, and dee is at no site.
-fn gather_to_talk() {
-  sign_in(["ann", "bob", "cy", "dee"])
-  for name in ["ann", "bob"] { _ = send(name, "join pagoda") }
-  _ = send("cy", "join tower")
-  _ = receive("ann")
+// Runs a scene in which ann and then bob are at pagoda, cy is alone at tower, and dee is at no
+// site.
+fn with_listeners(scene: fn()) {
+  with_server(() => {
+    gather(["ann", "bob"])
+    gather(["cy"], at: "tower")
+    sign_in(["dee"])
+    scene()
+  })
 }
 
 // Checks that the hearers get just this one line, and that the others get nothing.
@@ -934,8 +973,7 @@ fn expect_heard(speaker: Str, typed: Str, hearers: [Str], line: Str) {
 }
 
 test "a remark is heard once by the people at its site, and by nobody else" with scenarios {
-  with_server(() => {
-    gather_to_talk()
+  with_listeners(() => {
     expect_heard("ann", "say Good luck, Bob!", ["ann", "bob"], "ann says: Good luck, Bob!\n")
     expect_heard("cy", "say anyone?", ["cy"], "cy says: anyone?\n")
     expect send("dee", "help").contains("say REMARK")
@@ -943,18 +981,16 @@ test "a remark is heard once by the people at its site, and by nobody else" with
 }
 
 test "a remark keeps its case, and loses its extra spaces and tabs" with scenarios {
-  with_server(() => {
-    gather_to_talk()
+  with_listeners(() => {
     typed = "  SAY   One\tMORE  game? " + each("", "\r")
     expect_heard("bob", typed, ["ann", "bob"], "bob says: One MORE game?\n")
   })
 }
 
 test "a remark is never a move or a command, during a game or after it" with scenarios {
-  with_server(() => {
-    gather_to_talk()
+  with_listeners(() => {
     started = send("ann", "start")
-    _ = receive("bob")
+    catch_up(["bob"])
     expect_heard("bob", "say a0 a1", ["ann", "bob"], "bob says: a0 a1\n")
     for words in ["leave", "a0 a1", "quit", "say hi", "GET / HTTP/1.1"] {
       expect_heard("ann", "say {words}", ["ann", "bob"], "ann says: {words}\n")
@@ -973,8 +1009,7 @@ test "a remark is never a move or a command, during a game or after it" with sce
 }
 
 test "a remark that's empty or isn't plain text is refused, to its speaker alone" with scenarios {
-  with_server(() => {
-    gather_to_talk()
+  with_listeners(() => {
     for typed in ["say", "say   ", "say\t"] { expect_heard("ann", typed, ["ann"], say_what) }
     for typed in ["say olé", "say \u{1b}[2J", "say hi\rbob left.", "say hi\r\r"] {
       expect_heard("ann", typed, ["ann"], not_plain)
@@ -987,8 +1022,7 @@ test "a remark that's empty or isn't plain text is refused, to its speaker alone
 
 test "a remark may have 200 characters, and only a far longer one ends the connection"
     with scenarios {
-  with_server(() => {
-    gather_to_talk()
+  with_listeners(() => {
     x = "x".repeat(5000)
     expect_heard("ann", "say {x[..200]}", ["ann", "bob"], "ann says: {x[..200]}\n")
     spaced = "say {x[..100]}{" ".repeat(50)}{x[..99]}"
@@ -1005,8 +1039,7 @@ test "a remark may have 200 characters, and only a far longer one ends the conne
 }
 
 test "a remark needs a site, and is heard only by those who are there at the time" with scenarios {
-  with_server(() => {
-    gather_to_talk()
+  with_listeners(() => {
     expect_heard("dee", "say hello", ["dee"], nowhere)
     expect_heard("dee", "say", ["dee"], say_what)
     expect_heard("dee", "say olé", ["dee"], not_plain)
@@ -1023,8 +1056,7 @@ test "a remark needs a site, and is heard only by those who are there at the tim
 
 test "a computer builder doesn't listen, and talk neither hurries it nor puts it off"
     with scenarios {
-  with_server(() => {
-    gather_to_talk()
+  with_listeners(() => {
     _ = send("ann", "hire master\nstart\na0 a1")
     began = Clock.monotonic()
     expect send("bob", "leave").ends_with("You left pagoda.\n")
@@ -1037,7 +1069,8 @@ test "a computer builder doesn't listen, and talk neither hurries it nor puts it
 
 test "talk doesn't put off a dismissal" with scenarios {
   with_server(() => {
-    _ = start_game("pagoda", ["ann", "bob"])
+    gather(["ann", "bob"])
+    start_game(["ann", "bob"])
     wait(5m)
     expect send("ann", "say one moment") == receive("bob")
     expect send("bob", "say no\ndismiss").starts_with("bob says: no\nbob dismissed ann ")
@@ -1047,8 +1080,9 @@ test "talk doesn't put off a dismissal" with scenarios {
 test "remarks that are made at once are heard whole, and in the same order by all" with scenarios {
   with_server(() => {
     names: List<Str> = ["ann", "bob", "cy"]
-    _ = start_game("pagoda", names)
-    replies = simulate(only: [], () => tasks.map(names, name => send(name, "say I'm\nsay {name}")))
+    gather(names)
+    start_game(names)
+    replies = race(names.map(name => (name, "say I'm\nsay {name}")))
     heard = List.filled_by(3, at => replies[at] + receive(names[at]))
     expect heard.all(text => text == heard[0]) and heard[0].lines().size == 6
     for name in names {
@@ -1060,7 +1094,8 @@ test "remarks that are made at once are heard whole, and in the same order by al
 
 test "a builder who keeps talking can't get another disconnected" with scenarios {
   with_server(() => {
-    _ = start_game("pagoda", ["ann", "bob"])
+    gather(["ann", "bob"])
+    start_game(["ann", "bob"])
 
     // With no limit, this would make news faster than bob's connection carries it.
     var replies = ""
@@ -1085,7 +1120,8 @@ const five_seconds_of_news = 5000
 
 test "a flood of talk doesn't keep a slow reader from his turn" with scenarios {
   with_server(() => {
-    _ = start_game("pagoda", ["ann", "bob"])
+    gather(["ann", "bob"])
+    start_game(["ann", "bob"])
 
     // A scene's client reads nothing while it writes, so ann stops for her replies now and then.
     var replies = ""
@@ -1104,14 +1140,12 @@ test "a flood of talk doesn't keep a slow reader from his turn" with scenarios {
 
 test "a stranger who keeps talking to a slow reader can't keep the site quiet" with scenarios {
   with_server(() => {
-    names: List<Str> = ["ann", "dee", "eve"]
-    sign_in(names)
-    for name in names { _ = send(name, "join pagoda") }
+    gather(["ann", "dee", "eve"])
 
     // dee reads nothing at all, which is worse than reading slowly.
     for _ in 0..20 {
       for _ in 0..10 { _ = send("eve", "say {long_words}\n".repeat(50)) }
-      _ = receive("ann")
+      catch_up(["ann"])
       expect send("ann", "say hello") == "ann says: hello\n"
       wait(1800ms)
     }
@@ -1121,7 +1155,7 @@ test "a stranger who keeps talking to a slow reader can't keep the site quiet" w
 test "talk is counted for as long as the connection lasts, and other refusals come first"
     with scenarios {
   with_server(() => {
-    ann_hires([])
+    gather(["ann"])
     expect send("ann", "say x{long_words}") == "Keep it to 200 characters.\n"
     for _ in 0..5 { expect send("ann", "say hi") == "ann says: hi\n" }
     expect send("ann", "say") == say_what
@@ -1150,8 +1184,8 @@ fn eve_floods(lines: Str) -> Text {
 
 test "a flood of joining and leaving stops at ten newcomers, whoever tries next" with scenarios {
   with_server(() => {
-    sign_in(["bob", "eve"])
-    _ = send("bob", "join pagoda")
+    gather(["bob"])
+    sign_in(["eve"])
     replies = eve_floods("join pagoda\nleave\n")
     joined = "eve joined. Builders here: bob, eve. Type start to play.\n"
     expect receive("bob") == "{joined}eve left.\n".repeat(9)
@@ -1172,9 +1206,8 @@ test "a flood of joining and leaving stops at ten newcomers, whoever tries next"
 
 test "a flood of hiring and firing doesn't keep a slow reader from his turn" with scenarios {
   with_server(() => {
-    sign_in(["bob", "eve", "cy"])
-    for name in ["bob", "eve"] { _ = send(name, "join pagoda") }
-    _ = receive("bob")
+    gather(["bob", "eve"])
+    sign_in(["cy"])
     _ = eve_floods("hire master\nfire master-1\n")
     started = send("eve", "start")
     heard = receive("bob")
@@ -1191,15 +1224,10 @@ test "a flood of hiring and firing doesn't keep a slow reader from his turn" wit
 
 test "of those who race to be a site's tenth newcomer, one gets in" with scenarios {
   with_server(() => {
-    ann_hires([])
+    gather(["ann"])
     sign_in(["bob", "cy"])
     _ = send("ann", "hire master\nfire master-1\n".repeat(8))
-    racers: List<(Str, Str)> = [
-      ("ann", "hire master"),
-      ("bob", "join pagoda"),
-      ("cy", "join pagoda"),
-    ]
-    replies = simulate(only: [], () => tasks.map(racers, ((name, line)) => send(name, line)))
+    replies = race([("ann", "hire master"), ("bob", "join pagoda"), ("cy", "join pagoda")])
     expect replies.count(reply => reply.contains(too_many_newcomers)) == 2
   })
 }
@@ -1238,8 +1266,7 @@ fn wait_until(time: MonotonicTime) { wait(time - Clock.monotonic()) }
 
 test "a person named master is no computer builder" with scenarios {
   with_server(() => {
-    sign_in(["master"])
-    _ = send("master", "join pagoda")
+    gather(["master"])
     expect send("master", "hire master")
       == "master hired master-1. Builders here: master, master-1. Type start to play.\n"
     near_misses = ["fire master", "fire master-", "fire master-01", "fire master-1x"]
@@ -1257,14 +1284,13 @@ test "a person named master is no computer builder" with scenarios {
 test "there's nobody to dismiss before a game or after it, and a newcomer sees how it ended"
     with scenarios {
   with_server(() => {
-    sign_in(["ann", "bob", "cy"])
-    for name in ["ann", "bob"] { _ = send(name, "join pagoda") }
-    _ = receive("ann")
+    gather(["ann", "bob"])
+    sign_in(["cy"])
     expect send("ann", "dismiss") == "There's no game yet. Type start to play.\n"
     _ = send("ann", "start")
     _ = send("bob", "leave")
     _ = send("cy", "join pagoda")
-    _ = receive("ann")
+    catch_up(["ann"])
     for name in ["ann", "cy"] {
       expect send(name, "dismiss") == "The game is over. Type start to play again.\n"
     }
@@ -1280,18 +1306,17 @@ test "there's nobody to dismiss before a game or after it, and a newcomer sees h
 
 test "the time that a staller has left is rounded up to whole seconds" with scenarios {
   with_server(() => {
-    sign_in(["ann", "bob"])
-    for name in ["ann", "bob"] { _ = send(name, "join pagoda") }
+    gather(["ann", "bob"])
     began = Clock.monotonic()
     _ = send("ann", "start")
-    _ = receive("bob")
+    catch_up(["bob"])
     wait_until(began + 298.5s)
     expect send("bob", "dismiss") == "Give ann another 2 seconds.\n"
     wait_until(began + 299.5s)
     expect send("bob", "dismiss") == "Give ann another 1 second.\n"
     wait_until(began + 300.5s)
     expect send("bob", "dismiss").starts_with("bob dismissed ann for taking too long.\nann left.\n")
-    _ = receive("ann")
+    catch_up(["ann"])
     expect send("ann", "join pagoda")
       == "ann joined. Builders here: bob, ann. Type start to play.\n"
   })
@@ -1323,7 +1348,8 @@ test "sites are listed in lower case, and in order character by character" with 
 
 test "nothing that's sent after `quit` is obeyed" with scenarios {
   with_server(() => {
-    _ = start_game("pagoda", ["ann", "bob"])
+    gather(["ann", "bob"])
+    start_game(["ann", "bob"])
     reply = write_bytes("ann", "quit\na0 a1\nsay bye\n", 1s)
     expect reply.bytes() == "Goodbye.\n".bytes and reply.is_closed()
     heard = receive("bob")
@@ -1335,10 +1361,8 @@ test "nothing that's sent after `quit` is obeyed" with scenarios {
 
 test "hearing news doesn't break an hour's silence, but a blank line does" with scenarios {
   with_server(() => {
-    sign_in(["ann", "bob"])
-    for name in ["ann", "bob"] { _ = send(name, "join pagoda") }
+    gather(["ann", "bob"])
     began = Clock.monotonic()
-    _ = receive("ann")
     wait_until(began + 30m)
     expect send("ann", "say hi") == "ann says: hi\n" and receive("bob") == "ann says: hi\n"
     wait_until(began + 59m)
