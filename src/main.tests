@@ -1,41 +1,47 @@
-// These tests run the real main on a simulated network and clock, so a wait takes no time and a
-// race can be repeated.
+// What the tests in scenes/ share. They run the real main on a simulated network and clock, so a
+// wait takes no time and a race can be repeated.
 import random
 import tasks
 import server/scenarios { checkpoint, close, send_sigterm, wait, write_bytes }
 import ./grid
 import ./helpers { pole_of, tower }
 import ./referee { Referee, ends_of }
+import ./refusals { not_plain, nowhere, say_what, too_fast, too_many_newcomers, under_way }
 
-const welcome = "Welcome to Lash It Rigid. What's your name?\n"
+pub const welcome = "Welcome to Lash It Rigid. What's your name?\n"
 
-type Exit = leave | disconnect | dismissal
-
-fn with_server(scenario: fn()) {
+pub fn with_server(scenario: fn()) {
   scenarios.run(main, settings: ["--listen", "127.0.0.1:8090"], scenario)
 }
 
 // Sends a line on the named connection, and returns all that it has been sent since it last looked.
-fn send(connection: Str, line: Str) -> Text {
+pub fn send(connection: Str, line: Str) -> Text {
   write_bytes(connection, "{line}\n", 1s).bytes().utf8_lossy()
 }
 
-fn receive(connection: Str) -> Text { write_bytes(connection, "", 1s).bytes().utf8_lossy() }
+pub fn receive(connection: Str) -> Text { write_bytes(connection, "", 1s).bytes().utf8_lossy() }
+
+// Has these players read all that they've been sent.
+pub fn catch_up(names: [Str]) {
+  for name in names { _ = receive(name) }
+}
+
+// Sends each line on its connection, all at once and in every order. Returns what each is sent.
+pub fn race(racers: [(Str, Text)]) -> List<Text> {
+  simulate(only: [], () => tasks.map(racers, ((connection, line)) => send(connection, line)))
+}
+
+pub fn wait_until(time: MonotonicTime) { wait(time - Clock.monotonic()) }
 
 // Gives each player a connection of the same name.
-fn sign_in(names: [Str]) {
+pub fn sign_in(names: [Str]) {
   for name in names {
     expect send(name, name).starts_with("{welcome}Hello, {name}.")
   }
 }
 
-// Has these players read all that they've been sent.
-fn catch_up(names: [Str]) {
-  for name in names { _ = receive(name) }
-}
-
 // Has these players sign in, join a site in this order, and read the news of that.
-fn gather(names: [Str], at: Str = "pagoda") {
+pub fn gather(names: [Str], at: Str = "pagoda") {
   sign_in(names)
   for name in names {
     expect send(name, "join {at}").starts_with("{name} joined. ")
@@ -44,15 +50,20 @@ fn gather(names: [Str], at: Str = "pagoda") {
   catch_up(names[..names.size - 1])
 }
 
-fn hire(hirer: Str, kinds: [Str]) {
+pub fn hire(hirer: Str, kinds: [Str]) {
   for kind in kinds {
     expect send(hirer, "hire {kind}").starts_with("{hirer} hired {kind}-")
   }
 }
 
+pub fn rejoin(name: Str) -> Text {
+  expect send(name, "leave").ends_with("You left pagoda.\n")
+  send(name, "join pagoda")
+}
+
 // Starts a game, and checks that all its people hear that it's to be played in this order. Unless
 // there's a `starter`, it's the first of them who types `start`.
-fn start_game(order: [Str], starter: Str? = none) {
+pub fn start_game(order: [Str], starter: Str? = none) {
   people = order.filter(name => not name.contains("-"))
   sender = starter else people[0]
   catch_up(people)
@@ -66,14 +77,21 @@ fn start_game(order: [Str], starter: Str? = none) {
   for name in people.filter(name => name != sender) { expect receive(name) == started }
 }
 
-// Sends each line on its connection, all at once and in every order. Returns what each is sent.
-fn race(racers: [(Str, Text)]) -> List<Text> {
-  simulate(only: [], () => tasks.map(racers, ((connection, line)) => send(connection, line)))
+// Lashes a game's first pole, clear of the tower.
+pub fn lash_first(name: Str) {
+  expect send(name, "e0 e1").contains("{name} lashed e0 e1.\n")
 }
+
+pub fn play_to_the_top(order: [Str]) {
+  for turn, pole in tower.split(',').list() { _ = send(order[turn % order.size], pole) }
+  expect send(order[0], "board").contains("Game over.")
+}
+
+pub type Exit = leave | disconnect | dismissal
 
 // Has a builder go from their site, and returns what the witness is then sent. In a dismissal, it's
 // the witness who asks.
-fn see_out(name: Str, exit: Exit, witness: Str) -> Text {
+pub fn see_out(name: Str, exit: Exit, witness: Str) -> Text {
   match exit {
     :leave => _ = send(name, "leave")
     :disconnect => close(name)
@@ -83,94 +101,27 @@ fn see_out(name: Str, exit: Exit, witness: Str) -> Text {
   receive(witness)
 }
 
-test "a player is asked until they give a good name that's free" with scenarios {
-  with_server(() => {
-    sign_in(["ann"])
-    expect receive("new") == welcome
-    expect send("new", "b b") == "A name is 1 to 16 letters or digits. What's your name?\n"
-    expect send("new", "ANN") == "That name is taken. What's your name?\n"
-    expect send("new", "Bob\r").starts_with("Hello, bob.")
-  })
+// Checks that everyone who is present has been sent this news, and then the referee's position.
+pub fn expect_news(model: Referee, headline: Str, reader: Str, news: Str) {
+  expect news.starts_with("{headline}\n") and news.ends_with("\n{model.status()}\n")
+  for note in model.side_notes() { expect news.contains("  {note}\n") }
+  for name in model.people().filter(name => name != reader) { expect receive(name) == news }
 }
 
-test "of those who ask for a name at once, one gets it" with scenarios {
-  with_server(() => {
-    replies = race([("first", "ann"), ("second", "ann"), ("third", "ann")])
-    expect replies.count(reply => reply.contains("Hello, ann.")) == 1
-    expect replies.count(reply => reply.contains("That name is taken.")) == 2
-  })
-}
+// A read ends 100 ms after its last byte.
+pub fn last_heard() -> MonotonicTime { Clock.monotonic() - 100ms }
 
-test "a name is free again however its connection ends" with scenarios {
-  with_server(() => {
-    sign_in(["ann", "bob", "cy", "di"])
-    expect send("ann", "quit") == "Goodbye.\n"
-    close("bob")
-    expect send("cy", "x".repeat(4097)) == "That line is too long. Goodbye.\n"
-    wait(1h)
-    expect receive("di") == "You've been silent for an hour. Goodbye.\n"
-    for name in ["ann", "bob", "cy", "di"] { expect send("new-{name}", name).contains("Hello") }
-  })
-}
+// Keeps sending `typed`, and reads until a computer builder's move has been announced. That has to
+// come one to two seconds after `began`.
+pub fn await_move(reader: Str, mover: Str, began: MonotonicTime, typed: Str = "") -> Text {
+  var heard = ""
+  while not heard.contains("{mover} lashed") {
+    heard.add(write_bytes(reader, typed, 20ms).bytes().utf8_lossy())
+    expect Clock.monotonic() - began <= 2s
+  }
 
-test "a line may have 4,096 bytes, before or after a name is given" with scenarios {
-  with_server(() => {
-    ending = each("", "\r")
-    expect send("ann", "ann".pad_start(4096) + ending).contains("Hello, ann.")
-    expect send("ann", "help".pad_start(4096) + ending).contains("join SITE")
-    expect send("ann", "help".pad_start(4097) + ending) == "That line is too long. Goodbye.\n"
-    expect send("bob", "bob".pad_start(4097) + ending)
-      == "{welcome}That line is too long. Goodbye.\n"
-  })
-}
-
-test "a shutdown says goodbye, and doesn't wait for an idle player" with scenarios {
-  with_server(() => {
-    sign_in(["ann"])
-    since = checkpoint()
-    send_sigterm()
-    expect since.exit_codes() == [0]
-    expect checkpoint().at - since.at < 1000
-    expect receive("ann") == "The server is shutting down. Goodbye.\n"
-  })
-}
-
-test "players gather at a site, which closes when the last one goes" with scenarios {
-  with_server(() => {
-    sign_in(["ann", "bob", "cy"])
-    expect send("ann", "leave") == "You aren't at a site. Join one, as in: join pagoda\n"
-    expect send("ann", "join pagoda")
-      == "ann joined. Builders here: ann. Wait for another, or type: hire apprentice\n"
-    expect send("ann", "join tower") == "You're already at pagoda.\n"
-    joined = send("bob", "join pagoda")
-    expect joined.starts_with("bob joined. Builders here: ann, bob.")
-    expect receive("ann") == joined
-    expect send("cy", "sites") == "pagoda: ann, bob\n"
-
-    close("ann")
-    expect receive("bob") == "ann left.\n"
-    expect send("bob", "leave") == "You left pagoda.\n"
-    expect send("cy", "sites") == "No site is waiting for builders. Open one, as in: join pagoda\n"
-  })
-}
-
-test "of five who join a site at once, four get in" with scenarios {
-  with_server(() => {
-    names: List<Str> = ["ann", "bob", "cy", "di", "ed"]
-    sign_in(names)
-    replies = race(names.map(name => (name, "join pagoda")))
-    expect replies.count(reply => reply == "That site is full.\n") == 1
-  })
-}
-
-test "a typo gets advice, and the connection stays open" with scenarios {
-  with_server(() => {
-    sign_in(["ann"])
-    expect send("ann", "dance") == "That isn't a command. Type help for the list.\n"
-    expect send("ann", "") == ""
-    expect send("ann", "help").contains("join SITE")
-    expect send("ann", "rules").contains("each scores its level")
-  })
+  expect last_heard() - began >= 1s
+  heard
 }
 
 test "both builders see each move, and nobody else does" with scenarios {
@@ -301,21 +252,6 @@ test "two builders who dismiss at once send away only the staller" with scenario
     news = receive("bob")
     expect news.count("dismissed") == 1 and news.ends_with("It's bob's turn.\n")
   })
-}
-
-fn rejoin(name: Str) -> Text {
-  expect send(name, "leave").ends_with("You left pagoda.\n")
-  send(name, "join pagoda")
-}
-
-fn play_to_the_top(order: [Str]) {
-  for turn, pole in tower.split(',').list() { _ = send(order[turn % order.size], pole) }
-  expect send(order[0], "board").contains("Game over.")
-}
-
-// Lashes a game's first pole, clear of the tower.
-fn lash_first(name: Str) {
-  expect send(name, "e0 e1").contains("{name} lashed e0 e1.\n")
 }
 
 test "an opener who gives up and joins again doesn't open the rematch" with scenarios {
@@ -563,13 +499,6 @@ test "a first pole that races with the other builder's leaving counts just if it
   })
 }
 
-// Checks that everyone who is present has been sent this news, and then the referee's position.
-fn expect_news(model: Referee, headline: Str, reader: Str, news: Str) {
-  expect news.starts_with("{headline}\n") and news.ends_with("\n{model.status()}\n")
-  for note in model.side_notes() { expect news.contains("  {note}\n") }
-  for name in model.people().filter(name => name != reader) { expect receive(name) == news }
-}
-
 // Has a builder go, from both the game and the model. Only the one who has the turn can be
 // dismissed.
 fn play_an_exit(edit model: Referee, name: Text, exit: Exit) {
@@ -616,9 +545,6 @@ test "all that's announced in a random game is what a plain referee says" (seed:
     }
   })
 }
-
-const nowhere = "You aren't at a site. Join one, as in: join pagoda\n"
-const under_way = "A game is under way at that site.\n"
 
 test "a computer builder takes a place at the back, and a number at its own site" with scenarios {
   with_server(() => {
@@ -733,22 +659,6 @@ test "a builder who keeps hiring and firing can't get another disconnected" with
     wait(1m)
     expect send("bob", "hire master").contains("Builders here: bob, master-1.")
   })
-}
-
-// A read ends 100 ms after its last byte.
-fn last_heard() -> MonotonicTime { Clock.monotonic() - 100ms }
-
-// Keeps sending `typed`, and reads until a computer builder's move has been announced. That has to
-// come one to two seconds after `began`.
-fn await_move(reader: Str, mover: Str, began: MonotonicTime, typed: Str = "") -> Text {
-  var heard = ""
-  while not heard.contains("{mover} lashed") {
-    heard.add(write_bytes(reader, typed, 20ms).bytes().utf8_lossy())
-    expect Clock.monotonic() - began <= 2s
-  }
-
-  expect last_heard() - began >= 1s
-  heard
 }
 
 // Has ann lash a0 a1, and returns when she sent it.
@@ -949,9 +859,6 @@ test "a computer builder's games differ, as it may open with any of the 13 poles
   })
 }
 
-const say_what = "Say what, as in: say good luck\n"
-const not_plain = "Use only plain letters, digits and punctuation.\n"
-
 // Runs a scene in which ann and then bob are at pagoda, cy is alone at tower, and dee is at no
 // site.
 fn with_listeners(scene: fn()) {
@@ -1112,7 +1019,6 @@ test "a builder who keeps talking can't get another disconnected" with scenarios
   })
 }
 
-const too_fast = "You're talking too fast. Try again in a moment.\n"
 const long_words: Text = "x".repeat(200)
 
 // What a builder who reads 1,000 bytes a second gets through in five seconds.
@@ -1173,8 +1079,6 @@ test "talk is counted for as long as the connection lasts, and other refusals co
   })
 }
 
-const too_many_newcomers = "That site has had too many newcomers. Try again in a minute.\n"
-
 // Has eve send these lines 4,000 times, and returns all that she's sent.
 fn eve_floods(lines: Str) -> Text {
   var replies = ""
@@ -1232,38 +1136,6 @@ test "of those who race to be a site's tenth newcomer, one gets in" with scenari
   })
 }
 
-// The lines that list those of the sites s01 to s22, each with just its opener.
-fn listed(first: Int, last: Int) -> Text {
-  var lines = ""
-  for number in first..=last { lines.add("s{number.zero_pad(2)}: p{number.zero_pad(2)}\n") }
-  lines
-}
-
-test "the list of sites follows every change at once" with scenarios {
-  with_server(() => {
-    for number in reverse 1..23 {
-      name = "p{number.zero_pad(2)}"
-      _ = send(name, "{name}\njoin s{number.zero_pad(2)}")
-    }
-
-    sign_in(["dee"])
-    expect send("dee", "sites") == "{listed(1, 20)}and 2 more\n"
-    _ = send("p01", "hire master")
-    expect send("dee", "sites") == "s01: p01, master-1\n{listed(2, 20)}and 2 more\n"
-    _ = send("p01", "start")
-    expect send("dee", "sites") == "{listed(2, 21)}and 1 more\n"
-    close("p02")
-    expect receive("dee") == ""
-    expect send("dee", "sites") == listed(3, 22)
-    _ = send("p03", "hire apprentice\n".repeat(3))
-    expect send("dee", "sites") == listed(4, 22)
-    _ = send("p03", "fire apprentice-3")
-    expect send("dee", "sites") == "s03: p03, apprentice-1, apprentice-2\n{listed(4, 22)}"
-  })
-}
-
-fn wait_until(time: MonotonicTime) { wait(time - Clock.monotonic()) }
-
 test "a person named master is no computer builder" with scenarios {
   with_server(() => {
     gather(["master"])
@@ -1319,60 +1191,5 @@ test "the time that a staller has left is rounded up to whole seconds" with scen
     catch_up(["ann"])
     expect send("ann", "join pagoda")
       == "ann joined. Builders here: bob, ann. Type start to play.\n"
-  })
-}
-
-test "a faulty `join` or move is told its own fault before it's told to join a site"
-    with scenarios {
-  with_server(() => {
-    sign_in(["ann"])
-    expect send("ann", "join") == "Say which site, as in: join pagoda\n"
-    expect send("ann", "join a!") == "A name is 1 to 16 letters or digits.\n"
-    expect send("ann", "join a b") == "That isn't a command. Type help for the list.\n"
-    expect send("ann", "lash a0") == "Name the pole's two ends, as in: lash a0 b1\n"
-    expect send("ann", "a0 a2") == "A pole joins two joints that are next to each other.\n"
-    expect send("ann", "a0 a1") == nowhere
-  })
-}
-
-test "sites are listed in lower case, and in order character by character" with scenarios {
-  with_server(() => {
-    sign_in(["ann", "bob", "cy", "dee"])
-    _ = send("ann", "join s2")
-    _ = send("bob", "join S10")
-    _ = send("cy", "join 9z")
-    _ = send("dee", "join s1")
-    expect send("ann", "sites") == "9z: cy\ns1: dee\ns10: bob\ns2: ann\n"
-  })
-}
-
-test "nothing that's sent after `quit` is obeyed" with scenarios {
-  with_server(() => {
-    gather(["ann", "bob"])
-    start_game(["ann", "bob"])
-    reply = write_bytes("ann", "quit\na0 a1\nsay bye\n", 1s)
-    expect reply.bytes() == "Goodbye.\n".bytes and reply.is_closed()
-    heard = receive("bob")
-    expect heard.starts_with("ann left.\n") and heard.contains("Freedom left: 60\n")
-    expect heard.ends_with("bob wins, as the last builder here. Type start to play again.\n")
-    expect not heard.contains("lashed") and not heard.contains("says")
-  })
-}
-
-test "hearing news doesn't break an hour's silence, but a blank line does" with scenarios {
-  with_server(() => {
-    gather(["ann", "bob"])
-    began = Clock.monotonic()
-    wait_until(began + 30m)
-    expect send("ann", "say hi") == "ann says: hi\n" and receive("bob") == "ann says: hi\n"
-    wait_until(began + 59m)
-    expect receive("bob") == "" and receive("ann") == ""
-    wait_until(began + 61m)
-    expect receive("bob") == "You've been silent for an hour. Goodbye.\n"
-    expect receive("ann") == "bob left.\n"
-    wait_until(began + 80m)
-    expect send("ann", "") == ""
-    wait_until(began + 120m)
-    expect send("ann", "sites") == "pagoda: ann\n"
   })
 }
