@@ -3,7 +3,6 @@
 import random
 import tasks
 import server/scenarios { checkpoint, close, send_sigterm, wait, write_bytes }
-import ./grid
 import ./helpers { pole_of, tower }
 import ./referee { Referee, ends_of }
 import ./refusals { not_plain, nowhere, say_what, too_fast, too_many_newcomers, under_way }
@@ -108,6 +107,22 @@ pub fn expect_news(model: Referee, headline: Str, reader: Str, news: Str) {
   for name in model.people().filter(name => name != reader) { expect receive(name) == news }
 }
 
+// Has a builder go, from both the game and the model. Only the one who has the turn can be
+// dismissed.
+pub fn play_an_exit(edit model: Referee, name: Text, exit: Exit) {
+  is_dismissed = exit == :dismissal and name == model.waiting[0]
+  model.leave(name)
+  reader = model.people()[0]
+  if is_dismissed {
+    wait(5m)
+    headline = "{reader} dismissed {name} for taking too long.\n{name} left."
+    return expect_news(model, headline, reader, see_out(name, exit, reader))
+  }
+
+  news = see_out(name, if exit == :dismissal { :leave } else { exit }, reader)
+  expect_news(model, "{name} left.", reader, news)
+}
+
 // A read ends 100 ms after its last byte.
 pub fn last_heard() -> MonotonicTime { Clock.monotonic() - 100ms }
 
@@ -122,136 +137,6 @@ pub fn await_move(reader: Str, mover: Str, began: MonotonicTime, typed: Str = ""
 
   expect last_heard() - began >= 1s
   heard
-}
-
-test "both builders see each move, and nobody else does" with scenarios {
-  with_server(() => {
-    gather(["cy", "di"], at: "tower")
-    start_game(["cy", "di"])
-    gather(["ann", "bob"])
-    start_game(["ann", "bob"])
-    expect send("ann", "a0 b1") == receive("bob")
-    captured = send("bob", "lash b1 c0")
-    expect captured == """
-      bob lashed c0 b1 and captured b1 for 1 point!
-       2   +     +     +     +     +     [A] ann 0
-                                         [B] bob 1
-                                         Freedom left: 58
-       1   +    [B]    +     +     +
-               #   #
-             #       #
-       0  =O=====O=====O=====O=====O=
-           a     b     c     d     e
-      It's ann's turn.
-
-      """
-    expect receive("ann") == captured
-    expect receive("cy") == ""
-    expect send("cy", "board").contains("Freedom left: 60")
-  })
-}
-
-test "a refused command is explained to its sender alone, and changes nothing" with scenarios {
-  with_server(() => {
-    gather(["ann", "bob"])
-    start_game(["ann", "bob"])
-    _ = send("ann", "a0 a1")
-    catch_up(["bob"])
-    before = send("ann", "board")
-    expect send("ann", "b0 a1") == "Wait, it's bob's turn.\n"
-    expect send("bob", "a1 a0") == "There's a pole there already.\n"
-    expect send("bob", "a1 a2") == "That's too high. Poles can reach level 1 for now.\n"
-    expect send("bob", "d1 e1") == "One end has to be on the scaffold or the ground.\n"
-    expect send("bob", "a0 b0") == "Both of those joints are fixed already.\n"
-    expect send("bob", "start") == "The game has already started.\n"
-
-    sign_in(["cy"])
-    expect send("cy", "join pagoda") == "A game is under way at that site.\n"
-    expect send("cy", "sites").starts_with("No site is waiting for builders.")
-    _ = send("cy", "join tower")
-    expect send("cy", "start") == "A game needs 2 to 4 builders.\n"
-    expect send("cy", "a0 a1\nboard") == "There's no game yet. Type start to play.\n".repeat(2)
-    expect send("ann", "board") == before
-  })
-}
-
-test "of the builders who race for one joint, only the one whose turn it is gets it"
-    with scenarios {
-  with_server(() => {
-    names: List<Str> = ["ann", "bob", "cy"]
-    gather(names)
-    start_game(names)
-    _ = send("ann", "a0 b1")
-    _ = race(names.map(name => (name, "b0 b1")))
-    catch_up(["ann"])
-    board = send("ann", "board")
-    expect ["[A] ann 0", "[B] bob 1", "[C] cy 0", "cy's turn"].all(part => board.contains(part))
-  })
-}
-
-test "a game goes on without a builder who disconnects, until one is left" with scenarios {
-  with_server(() => {
-    gather(["ann", "bob", "cy"])
-    start_game(["ann", "bob", "cy"])
-    close("ann")
-    news = receive("bob")
-    expect news.starts_with("ann left.") and news.ends_with("It's bob's turn.\n")
-
-    // Taking the name doesn't take the seat.
-    expect send("other", "ann\njoin pagoda").ends_with("A game is under way at that site.\n")
-
-    _ = send("bob", "leave")
-    expect receive("cy").ends_with("cy wins, as the last builder here. Type start to play again.\n")
-    expect send("other", "join pagoda").starts_with("ann joined.")
-  })
-}
-
-test "a builder who stalls for five minutes can be dismissed, and no sooner" with scenarios {
-  with_server(() => {
-    gather(["ann", "bob", "cy", "di"])
-    start_game(["ann", "bob", "cy", "di"])
-    wait(20m)
-    expect send("ann", "dismiss") == "It's your own turn.\n"
-    _ = send("ann", "a0 a1")
-    wait(4m)
-    expect send("cy", "dismiss").contains("Give bob another ")
-
-    // Neither the staller's other commands nor someone else's leaving restarts the clock.
-    _ = send("bob", "board\na0 a1")
-    _ = send("di", "leave")
-    wait(1m)
-    catch_up(["cy"])
-    news = send("cy", "dismiss")
-    expect news.starts_with("cy dismissed bob for taking too long.\nbob left.\n")
-    expect news.ends_with("It's cy's turn.\n")
-    expect receive("bob").ends_with("cy dismissed bob for taking too long.\n")
-    expect send("bob", "b0 a1").starts_with("You aren't at a site.")
-  })
-}
-
-test "a builder who is handed the turn gets five minutes of their own" with scenarios {
-  with_server(() => {
-    gather(["ann", "bob", "cy", "di"])
-    start_game(["ann", "bob", "cy", "di"])
-    wait(10m)
-    _ = see_out("ann", each(Exit.all), witness: "di")
-    catch_up(["cy"])
-    wait(4m + 50s)
-    expect send("cy", "dismiss").starts_with("Give bob another ")
-    wait(10s)
-    expect send("cy", "dismiss").starts_with("cy dismissed bob")
-  })
-}
-
-test "two builders who dismiss at once send away only the staller" with scenarios {
-  with_server(() => {
-    gather(["ann", "bob", "cy", "di"])
-    start_game(["ann", "bob", "cy", "di"])
-    wait(5m)
-    _ = race([("cy", "dismiss"), ("di", "dismiss")])
-    news = receive("bob")
-    expect news.count("dismissed") == 1 and news.ends_with("It's bob's turn.\n")
-  })
 }
 
 test "an opener who gives up and joins again doesn't open the rematch" with scenarios {
@@ -496,53 +381,6 @@ test "a first pole that races with the other builder's leaving counts just if it
     _ = send("ann", "join pagoda")
     is_opened = replies[1].contains("bob lashed a0 a1.")
     start_game(if is_opened { ["ann", "bob"] } else { ["bob", "ann"] }, starter: "ann")
-  })
-}
-
-// Has a builder go, from both the game and the model. Only the one who has the turn can be
-// dismissed.
-fn play_an_exit(edit model: Referee, name: Text, exit: Exit) {
-  is_dismissed = exit == :dismissal and name == model.waiting[0]
-  model.leave(name)
-  reader = model.people()[0]
-  if is_dismissed {
-    wait(5m)
-    headline = "{reader} dismissed {name} for taking too long.\n{name} left."
-    return expect_news(model, headline, reader, see_out(name, exit, reader))
-  }
-
-  news = see_out(name, if exit == :dismissal { :leave } else { exit }, reader)
-  expect_news(model, "{name} left.", reader, news)
-}
-
-test "all that's announced in a random game is what a plain referee says" (seed: u32)
-    with scenarios {
-  with_server(() => {
-    var rng = random.new(seed)
-    names: List<Text> = ["ann", "bob", "cy", "di"]
-    var model = Referee(names[..rng.between(2, 4)])
-    order = model.names.map(name => name[..])
-    gather(order)
-    start_game(order)
-    while not model.is_over() {
-      anyone = rng.choice(model.waiting) else panic("nobody is left")
-      if rng.below(60) == 0 {
-        play_an_exit(edit model, anyone, rng.choice(Exit.all) else panic("no exits"))
-        continue
-      }
-
-      // Anyone may try any pole, and a refusal is one line for its sender.
-      tried = rng.choice(grid.all_poles) else panic("no poles")
-      if anyone != model.waiting[0] or not model.fits(tried) {
-        expect send(anyone, ends_of(tried)).lines().size == 1
-      }
-
-      mover = model.waiting[0]
-      pole =
-        rng.choice(grid.all_poles.filter(pole => model.fits(pole))) else panic("the game is stuck")
-      headline = model.lash(pole)
-      expect_news(model, headline, mover, send(mover, ends_of(pole)))
-    }
   })
 }
 
@@ -1150,46 +988,5 @@ test "a person named master is no computer builder" with scenarios {
     wait(3s)
     expect receive("master") == ""
     for line in near_misses { expect send("master", line) == under_way }
-  })
-}
-
-test "there's nobody to dismiss before a game or after it, and a newcomer sees how it ended"
-    with scenarios {
-  with_server(() => {
-    gather(["ann", "bob"])
-    sign_in(["cy"])
-    expect send("ann", "dismiss") == "There's no game yet. Type start to play.\n"
-    _ = send("ann", "start")
-    _ = send("bob", "leave")
-    _ = send("cy", "join pagoda")
-    catch_up(["ann"])
-    for name in ["ann", "cy"] {
-      expect send(name, "dismiss") == "The game is over. Type start to play again.\n"
-    }
-
-    board = send("cy", "board")
-    expect board == send("ann", "board")
-    expect board.contains("[B] bob 0 (left)\n") and not board.contains("cy")
-    expect board.ends_with(
-      "\nGame over. ann wins, as the last builder here. Type start to play again.\n"
-    )
-  })
-}
-
-test "the time that a staller has left is rounded up to whole seconds" with scenarios {
-  with_server(() => {
-    gather(["ann", "bob"])
-    began = Clock.monotonic()
-    _ = send("ann", "start")
-    catch_up(["bob"])
-    wait_until(began + 298.5s)
-    expect send("bob", "dismiss") == "Give ann another 2 seconds.\n"
-    wait_until(began + 299.5s)
-    expect send("bob", "dismiss") == "Give ann another 1 second.\n"
-    wait_until(began + 300.5s)
-    expect send("bob", "dismiss").starts_with("bob dismissed ann for taking too long.\nann left.\n")
-    catch_up(["ann"])
-    expect send("ann", "join pagoda")
-      == "ann joined. Builders here: bob, ann. Type start to play.\n"
   })
 }

@@ -1,11 +1,12 @@
 // Gathering at a site, and the list of sites.
 import server/scenarios { close }
 import ../main { race, receive, send, sign_in, with_server }
+import ../refusals { nowhere }
 
 test "players gather at a site, which closes when the last one goes" with scenarios {
   with_server(() => {
     sign_in(["ann", "bob", "cy"])
-    expect send("ann", "leave") == "You aren't at a site. Join one, as in: join pagoda\n"
+    expect send("ann", "leave") == nowhere
     expect send("ann", "join pagoda")
       == "ann joined. Builders here: ann. Wait for another, or type: hire apprentice\n"
     expect send("ann", "join tower") == "You're already at pagoda.\n"
