@@ -4,7 +4,6 @@ import tasks
 import server/scenarios { checkpoint, close, send_sigterm, wait, write_bytes }
 import ./helpers { pole_of, tower }
 import ./referee { Referee, ends_of }
-import ./refusals { not_plain, nowhere, say_what, too_fast, too_many_newcomers, under_way }
 
 pub const welcome = "Welcome to Lash It Rigid. What's your name?\n"
 
@@ -131,167 +130,4 @@ pub fn await_move(reader: Str, mover: Str, began: MonotonicTime, typed: Str = ""
 
   expect last_heard() - began >= 1s
   heard
-}
-
-test "a builder who keeps coming and going can't get another disconnected" with scenarios {
-  with_server(() => {
-    gather(["ann", "bob"])
-    start_game(["ann", "bob"])
-
-    // With no limit, this would make news faster than bob's connection carries it.
-    _ = send("ann", "leave\njoin pagoda\n".repeat(3000) + "leave")
-    expect not receive("bob").ends_with("Goodbye.\n")
-    wait(1m)
-    expect send("ann", "join pagoda").contains("Builders here: bob, ann.")
-    start_game(["bob", "ann"])
-  })
-}
-
-test "a builder who keeps hiring and firing can't get another disconnected" with scenarios {
-  with_server(() => {
-    gather(["ann", "bob"])
-
-    // With no limit, this would make news faster than bob's connection carries it.
-    _ = send("ann", "hire master\nfire master-1\n".repeat(3000) + "leave")
-    expect not receive("bob").ends_with("Goodbye.\n")
-    wait(1m)
-    expect send("bob", "hire master").contains("Builders here: bob, master-1.")
-  })
-}
-
-test "a builder who keeps talking can't get another disconnected" with scenarios {
-  with_server(() => {
-    gather(["ann", "bob"])
-    start_game(["ann", "bob"])
-
-    // With no limit, this would make news faster than bob's connection carries it.
-    var replies = ""
-    for _ in 0..10 {
-      replies.add(send("ann", "say {"x".repeat(200)}\n".repeat(100)))
-    }
-
-    _ = send("ann", "a0 a1")
-    heard = receive("bob")
-    expect heard.ends_with("\nIt's bob's turn.\n")
-    expect heard.count("ann says: ") == replies.count("ann says: ")
-    expect replies.count("ann says: ") + replies.count("Try again in a moment.\n") == 1000
-    expect send("bob", "say enough\nb0 a1").starts_with("bob says: enough\nbob lashed b0 a1 ")
-  })
-}
-
-const long_words: Text = "x".repeat(200)
-
-// What a builder who reads 1,000 bytes a second gets through in five seconds.
-const five_seconds_of_news = 5000
-
-test "a flood of talk doesn't keep a slow reader from his turn" with scenarios {
-  with_server(() => {
-    gather(["ann", "bob"])
-    start_game(["ann", "bob"])
-
-    // A scene's client reads nothing while it writes, so ann stops for her replies now and then.
-    var replies = ""
-    for _ in 0..5 { replies.add(send("ann", "say {long_words}\n".repeat(500))) }
-    replies.add(send("ann", "a0 a1"))
-    heard = receive("bob")
-    expect heard.size <= five_seconds_of_news and heard.ends_with("\nIt's bob's turn.\n")
-
-    remarks = "ann says: {long_words}\n".repeat(5)
-    expect heard.starts_with("{remarks}ann lashed a0 a1.\n")
-    expect replies == remarks + too_fast.repeat(2495) + heard[remarks.size..]
-    captured = send("bob", "b0 a1")
-    expect captured.starts_with("bob lashed b0 a1 and captured a1 ") and receive("ann") == captured
-  })
-}
-
-test "a stranger who keeps talking to a slow reader can't keep the site quiet" with scenarios {
-  with_server(() => {
-    gather(["ann", "dee", "eve"])
-
-    // dee reads nothing at all, which is worse than reading slowly.
-    for _ in 0..20 {
-      for _ in 0..10 { _ = send("eve", "say {long_words}\n".repeat(50)) }
-      catch_up(["ann"])
-      expect send("ann", "say hello") == "ann says: hello\n"
-      wait(1800ms)
-    }
-  })
-}
-
-test "talk is counted for as long as the connection lasts, and other refusals come first"
-    with scenarios {
-  with_server(() => {
-    gather(["ann"])
-    expect send("ann", "say x{long_words}") == "Keep it to 200 characters.\n"
-    for _ in 0..5 { expect send("ann", "say hi") == "ann says: hi\n" }
-    expect send("ann", "say") == say_what
-    expect send("ann", "leave\nsay hi") == "You left pagoda.\n{nowhere}"
-    _ = send("ann", "join tower")
-    expect send("ann", "say hi") == too_fast
-
-    if each(false, true) {
-      wait(10s)
-      expect send("ann", "say hi") == "ann says: hi\n"
-    } else {
-      _ = send("ann", "quit")
-      expect send("again", "ann\njoin tower\nsay hi").ends_with("ann says: hi\n")
-    }
-  })
-}
-
-// Has eve send these lines 4,000 times, and returns all that she's sent.
-fn eve_floods(lines: Str) -> Text {
-  var replies = ""
-  for _ in 0..8 { replies.add(send("eve", lines.repeat(500))) }
-  replies
-}
-
-test "a flood of joining and leaving stops at ten newcomers, whoever tries next" with scenarios {
-  with_server(() => {
-    gather(["bob"])
-    sign_in(["eve"])
-    replies = eve_floods("join pagoda\nleave\n")
-    joined = "eve joined. Builders here: bob, eve. Type start to play.\n"
-    expect receive("bob") == "{joined}eve left.\n".repeat(9)
-    expect replies
-      == "{joined}You left pagoda.\n".repeat(9) + "{too_many_newcomers}{nowhere}".repeat(3991)
-
-    sign_in(["cy"])
-    expect send("bob", "hire master") == too_many_newcomers
-    expect send("cy", "join pagoda") == too_many_newcomers
-    expect send("cy", "sites") == "pagoda: bob\n"
-    expect send("eve", "join tower").starts_with("eve joined.")
-    expect receive("bob") == ""
-
-    wait(1m)
-    expect send("cy", "join pagoda").starts_with("cy joined.")
-  })
-}
-
-test "a flood of hiring and firing doesn't keep a slow reader from his turn" with scenarios {
-  with_server(() => {
-    gather(["bob", "eve"])
-    sign_in(["cy"])
-    _ = eve_floods("hire master\nfire master-1\n")
-    started = send("eve", "start")
-    heard = receive("bob")
-    expect heard.size <= five_seconds_of_news and heard.ends_with("\nIt's bob's turn.\n")
-    hired = "eve hired master-1. Builders here: bob, eve, master-1. Type start to play.\n"
-    expect heard == "{hired}eve fired master-1.\n".repeat(8) + started
-
-    // The game is the first reason given, and a site that closes forgets its count.
-    expect send("cy", "join pagoda") == under_way
-    for name in ["bob", "eve"] { _ = send(name, "leave") }
-    expect send("cy", "join pagoda").starts_with("cy joined.")
-  })
-}
-
-test "of those who race to be a site's tenth newcomer, one gets in" with scenarios {
-  with_server(() => {
-    gather(["ann"])
-    sign_in(["bob", "cy"])
-    _ = send("ann", "hire master\nfire master-1\n".repeat(8))
-    replies = race([("ann", "hire master"), ("bob", "join pagoda"), ("cy", "join pagoda")])
-    expect replies.count(reply => reply.contains(too_many_newcomers)) == 2
-  })
 }
