@@ -1,9 +1,9 @@
 // What the tests in scenes/ share. They run the real main on a simulated network and clock, so a
 // wait takes no time and a race can be repeated.
 import tasks
-import server/scenarios { checkpoint, close, send_sigterm, wait, write_bytes }
-import ./helpers { pole_of, tower }
-import ./referee { Referee, ends_of }
+import server/scenarios { close, wait, write_bytes }
+import ./helpers { tower }
+import ./referee { Referee }
 
 pub const welcome = "Welcome to Lash It Rigid. What's your name?\n"
 
@@ -23,7 +23,7 @@ pub fn catch_up(names: [Str]) {
   for name in names { _ = receive(name) }
 }
 
-// Sends each line on its connection, all at once and in every order. Returns what each is sent.
+// Sends each line on its connection, all at once, and returns what each is then sent.
 pub fn race(racers: [(Str, Text)]) -> List<Text> {
   simulate(only: [], () => tasks.map(racers, ((connection, line)) => send(connection, line)))
 }

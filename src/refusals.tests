@@ -6,3 +6,4 @@ pub const say_what = "Say what, as in: say good luck\n"
 pub const not_plain = "Use only plain letters, digits and punctuation.\n"
 pub const too_fast = "You're talking too fast. Try again in a moment.\n"
 pub const too_many_newcomers = "That site has had too many newcomers. Try again in a minute.\n"
+pub const backlogged = "A builder at that site is catching up on its news. Try again in a moment.\n"
