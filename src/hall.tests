@@ -210,10 +210,12 @@ fn three_at_pagoda() -> Bench {
 type Step =
   | join(Where)
   | leave
+  | rejoin
   | hire(Kind)
   | fire(Kind)
   | start
   | lash(u8)
+  | blunder
   | board
   | dismiss
   | say(u8)
@@ -230,10 +232,15 @@ fn Bench.take_step(edit self, name: Name, step: Step) {
   match step {
     :join(place) => _ = @try_to(name, :join(Name(place.name)))
     :leave => _ = @try_to(name, :leave)
+    :rejoin => {
+      @take_step(name, :leave)
+      @take_step(name, :join(:pagoda))
+    }
     :hire(kind) => _ = @try_to(name, :hire(kind))
     :fire(kind) => _ = @try_to(name, :fire("{kind.name}-1"))
     :start => _ = @try_to(name, :start)
     :lash(choice) => _ = @try_to(name, :lash(low_poles[choice % low_poles.size]))
+    :blunder => expect @try_to(name, :lash(pole_of("a0 b0"))) is not none
     :board => _ = @try_to(name, :board)
     :dismiss => _ = @try_to(name, :dismiss)
     :say(size) => _ = @try_to(name, :say(Remark("x".repeat(size % 200 + 1))))
@@ -279,7 +286,7 @@ test "whatever players do, each is at just the site that lists them, and no game
   }
 }
 
-type Routine = List<(Who, Step)> where it.size <= 20
+type Routine = List<(Who, Step)> where it.size <= 24
 
 // ann's connection carries nothing, while the others repeat a routine for as long as it makes news.
 // They pause between rounds, so it's her backlog that stops them, and not a limit on their pace.
@@ -377,21 +384,7 @@ test "the longest names and remarks, on ever more connections, can't leave a slo
   }
 }
 
-type Visit =
-  | join
-  | leave
-  | reconnect
-  | rejoin
-  | hire(Kind)
-  | fire(Kind)
-  | start
-  | dismiss
-  | lash
-  | blunder
-  | finish
-  | pause
-
-type Visits = List<(Who, Visit)> where it.size <= 40
+type History = List<(Who, Step)> where it.size <= 60
 
 const tower_poles: List<Pole> = poles_of(tower)
 
@@ -453,54 +446,50 @@ fn Line.lash(edit self, edit bench: Bench) {
   @turns.push(@turns.remove(0))
 }
 
-test "however builders come and go, each game is played in the order of the line" (visits: Visits) {
-  var bench = Bench(everyone), line = Line {}
-  first_game: List<(Who, Visit)> = [(:ann, :join), (:bob, :join), (:cy, :join), (:ann, :start)]
-
-  for (who, visit) in first_game + visits {
-    for each in everyone { _ = bench.drain(each) }  // Everyone keeps up.
-    name = Name(who.name)
-    match visit {
-      :join => {
-        _ = bench.try_to(name, :join("pagoda"))
-        line.join(name, bench.now)
-      }
-      :leave => {
-        _ = bench.try_to(name, :leave)
-        line.leave(name)
-      }
-      :reconnect => {
-        bench.take_step(name, :reconnect)
-        line.leave(name)
-      }
-      :rejoin => {
-        _ = bench.try_to(name, :leave)
-        _ = bench.try_to(name, :join("pagoda"))
-        line.leave(name)
-        line.join(name, bench.now)
-      }
-      :hire(kind) => {
-        _ = bench.try_to(name, :hire(kind))
-        line.hire(name, kind, bench.now)
-      }
-      :fire(kind) => {
-        _ = bench.try_to(name, :fire("{kind.name}-1"))
-        line.fire(name, "{kind.name}-1")
-      }
-      :start => {
-        _ = bench.try_to(name, :start)
-        line.start(name)
-      }
-      :dismiss => {
-        bench.now += 5m
-        _ = bench.try_to(name, :dismiss)
-        if line.is_playing() and line.turns[1..].has(name) { line.leave(line.turns[0]) }
-      }
-      :lash => if line.is_playing() { line.lash(edit bench) }
-      :blunder => _ = bench.try_to(name, :lash(pole_of("a0 b0")))  // It's always refused.
-      :finish => while line.is_playing() { line.lash(edit bench) }
-      :pause => bench.now += 20s
+// Takes a step in both the hall and the model. The model knows just one site and one game, so every
+// join is at pagoda, and every move is the tower's next pole, by the builder who has the turn.
+fn Line.take_step(edit self, edit bench: Bench, name: Name, step: Step) {
+  match step {
+    :join(_) => bench.take_step(name, :join(:pagoda))
+    :lash(_) => if @is_playing() { @lash(edit bench) }
+    :let_computers_move => while @is_playing() { @lash(edit bench) }  // Here all move, to the end.
+    :dawdle => bench.now += 20s  // This is short enough for newcomers to add up.
+    :dismiss => {
+      bench.take_step(name, :dawdle)
+      bench.take_step(name, :dismiss)
     }
+    else => bench.take_step(name, step)
+  }
+
+  match step {
+    :join(_) => @join(name, bench.now)
+    :leave | :reconnect => @leave(name)
+    :rejoin => {
+      @leave(name)
+      @join(name, bench.now)
+    }
+    :hire(kind) => @hire(name, kind, bench.now)
+    :fire(kind) => @fire(name, "{kind.name}-1")
+    :start => @start(name)
+    :dismiss => if @is_playing() and @turns[1..].has(name) { @leave(@turns[0]) }
+    :lash(_) | :blunder | :board | :say(_) | :dawdle | :let_computers_move => {}
+  }
+}
+
+test "however builders come and go, each game is played in the order of the line" (
+  history: History,
+) {
+  var bench = Bench(everyone), line = Line {}
+  first_game: List<(Who, Step)> = [
+    (:ann, :join(:pagoda)),
+    (:bob, :join(:pagoda)),
+    (:cy, :join(:pagoda)),
+    (:ann, :start),
+  ]
+
+  for (who, step) in first_game + history {
+    for each in everyone { _ = bench.drain(each) }  // Everyone keeps up.
+    line.take_step(edit bench, Name(who.name), step)
 
     awaited = line.turns.first_items(1).filter(each => line.is_playing() and each.contains("-"))
     expect bench.hall.computer_turns(bench.now + 2s)
