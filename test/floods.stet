@@ -4,6 +4,7 @@ import tasks
 import ./harness { Client, gather, with_server }
 
 const crowd_size = 3000
+const long_words: Text = "x".repeat(200)
 
 // bob reads 1,000 bytes a second. eve sends the whole flood at once, and then starts a game.
 fn reach_a_slow_reader(port: net.Port, site: Int, flood: Str) {
@@ -14,6 +15,29 @@ fn reach_a_slow_reader(port: net.Port, site: Int, flood: Str) {
   clients[0].wait_for("It's bob{site}'s turn.")
   took = Clock.monotonic() - began
   if took > 5s { panic("a slow reader saw his turn after {took}") }
+}
+
+// Refused remarks leave nothing behind. The talker sends 5 MB of them, which is more than a
+// connection's memory may hold. The hearer gets just the few that were accepted, and both play on.
+fn refuse_without_a_trace(port: net.Port, site: Int) {
+  var clients = gather(port, site, ["talker", "hearer"]), accepted = 0
+  line = "talker says: {long_words}\n"
+  clients[0].send("start")
+  for edit client in clients { client.wait_for("It's talker's turn.\n") }
+  for _ in 0..250 {
+    clients[0].send("say {long_words}\n".repeat(100) + "say")
+    replies = clients[0].read_until("Say what")
+    accepted += replies.count(line)
+    if replies.count(line) + replies.count("too fast") != 100 { panic("a remark had no answer") }
+  }
+
+  clients[0].send("a0 a1")
+  if clients[1].read_until("talker lashed a0 a1.\n") != line.repeat(accepted) {
+    panic("the hearer didn't get just the remarks that were accepted")
+  }
+
+  clients[1].send("say enough\nb0 a1")
+  clients[0].wait_for("hearer says: enough\nhearer lashed b0 a1")
 }
 
 // Each of these connections has opened a site of its own.
@@ -89,8 +113,9 @@ fn time_commands_as_a_crowd_grows(port: net.Port) -> List<Client> {
 
 fn main() {
   with_server(port => {
-    reach_a_slow_reader(port, 1, "say {"x".repeat(200)}\n".repeat(2500))
+    reach_a_slow_reader(port, 1, "say {long_words}\n".repeat(2500))
     reach_a_slow_reader(port, 2, "hire master\nfire master-1\n".repeat(4000))
+    refuse_without_a_trace(port, 3)
     crowd = time_commands_as_a_crowd_grows(port)
     play_beside_a_crowd(port, crowd)
   })

@@ -1,5 +1,5 @@
 // Tries the built server on real sockets: many whole games at once, with and without masters, a
-// player who never reads, a flood of talk, and the longest line.
+// player who never reads, and the longest lines.
 import net
 import random
 import tasks
@@ -73,23 +73,17 @@ fn play_a_master(port: net.Port, site: Int) {
   }
 }
 
-// One builder sends 10 MB of the longest remarks. The other reads none until that's over, and then
-// hears all that were accepted, and plays on.
-fn outlast_a_flood(port: net.Port, site: Int) {
-  var clients = gather(port, site, ["talker", "hearer"]), accepted = 0
+// A line may have 4,096 bytes, even if it's a remark that's mostly spaces.
+fn send_the_longest_lines(port: net.Port, site: Int) {
+  var clients = gather(port, site, ["wordy", "hearer"])
   remark = "x".repeat(200)
-  clients[0].send("start")
-  clients[0].wait_for("It's talker's turn.\n")
-  for _ in 0..500 {
-    clients[0].send("say {remark}\n".repeat(100) + "say".pad_end(4096))
-    accepted += clients[0].read_until("Say what").count("talker says: {remark}\n")
-  }
-
-  clients[0].send("a0 a1")
-  for _ in 0..accepted { clients[1].wait_for("talker says: {remark}\n") }
-  if clients[1].read_until("\n") != "talker lashed a0 a1." { panic("the move wasn't next") }
-  clients[1].send("say".pad_end(4096 - remark.size) + remark + "\nb0 a1")
-  clients[0].wait_for("hearer says: {remark}\nhearer lashed b0 a1")
+  clients[0].send("say".pad_end(4096))
+  clients[0].wait_for("Say what")
+  clients[0].send("say".pad_end(4096 - remark.size) + remark)
+  clients[1].wait_for("wordy says: {remark}\n")
+  clients[0].send("help".pad_start(4096))
+  clients[0].send("help".pad_start(4097))
+  clients[0].wait_for("That line is too long.")
 }
 
 fn try_everything(port: net.Port) {
@@ -98,12 +92,7 @@ fn try_everything(port: net.Port) {
   deaf.send("rules\n".repeat(10_000))
   _ = tasks.map_index(site_count, site => play_a_game(port, site))
   _ = tasks.map_index(master_count, site => play_a_master(port, site_count + site))
-  outlast_a_flood(port, site_count + master_count)
-
-  var wordy = Client(port, "wordy")
-  wordy.send("help".pad_start(4096))
-  wordy.send("help".pad_start(4097))
-  wordy.wait_for("That line is too long.")
+  send_the_longest_lines(port, site_count + master_count)
 }
 
 fn main() { with_server(try_everything) }
