@@ -24,11 +24,11 @@ fn refuse_without_a_trace(port: net.Port, site: Int) {
   line = "talker says: {long_words}\n"
   clients[0].send("start")
   for edit client in clients { client.wait_for("It's talker's turn.\n") }
-  for _ in 0..250 {
-    clients[0].send("say {long_words}\n".repeat(100) + "say")
+  for _ in 0..50 {
+    clients[0].send("say {long_words}\n".repeat(500) + "say")
     replies = clients[0].read_until("Say what")
     accepted += replies.count(line)
-    if replies.count(line) + replies.count("too fast") != 100 { panic("a remark had no answer") }
+    if replies.count(line) + replies.count("too fast") != 500 { panic("a remark had no answer") }
   }
 
   clients[0].send("a0 a1")
