@@ -117,8 +117,9 @@ Stet's prover checks these for every input:
 - **A game.** A joint is captured once, by the move that fixes it. A move is accepted just when it's
   your turn and the pole fits. Turns, scores, the end and the winners follow the rules.
 - **Sites.** Joining, hiring, firing, starting and dismissing are each accepted just when the rules
-  allow, and touch no other site. A refused command changes nothing. No game starts with the last
-  opener's turn or waits for someone who has gone, and a site closes with its last person.
+  allow, and touch no other site. A refused command changes nothing. No game starts with the turn of
+  whoever last lashed a first pole there, or waits for someone who has gone. A site closes with its
+  last person.
 - **Computer builders.** One lashes only after a second of its own turn, and only a pole that you
   could have lashed and that is best by its kind's measure. No two builders at a site share a name.
 - **News and talk.** A move or a remark is queued once for each person at that site whose connection
