@@ -77,7 +77,6 @@ pub proof fn same_poles_fit(a: Scaffold, b: Scaffold, pole: Pole) {
   claim b.fits(pole)
 
   prove every each: Pole { a.poles.has(each) == b.poles.has(each) }
-  prove every other in a.poles { b.poles.has(other) }
 }
 
 // Says why a pole can't be added, or returns none if it can.

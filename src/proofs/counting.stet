@@ -146,7 +146,6 @@ pub proof fn both_meet_a_bar(plain: [Bar], grown: [Bar], extra: Bar, bar: Bar) {
 
   beside_is_as_stiff(plain, grown, extra, bar)
   one_bar_more(plain, bar)
-  one_bar_more(grown, bar)
 
   // This is where a trade happens: the extra bar has made this one useless.
   prove if is_ahead(plain, grown, extra)

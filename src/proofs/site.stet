@@ -31,7 +31,6 @@ proof fn leaving_keeps_the_order(
     rest = if before[last].has_left { builders } else { builders[..builders.size - 1] }
     prove rest == builders_present(before[..last])
     leaving_keeps_the_order(rest, before[..last], after[..last], gone)
-    prove rest.filter(each => each != gone) == builders_present(after[..last])
   }
 }
 
