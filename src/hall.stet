@@ -186,6 +186,9 @@ fn Hall.start(edit self, edit tx: Tx, name: Name, now: MonotonicTime) fails Refu
 
   site_name = @site_of(name)
   @act_at_site(edit tx, site_name, site => site.start(now))
+
+  // A start reorders the line, but nobody comes or goes.
+  prove @keeps_players(old self, but: none)
   proof stays_in_order(old self, self, site_name)
 }
 
@@ -282,6 +285,9 @@ fn Hall.remove_from_site(
 ) {
   claim @is_after_leaving(old self, builder, site_name, now)
   claim if builder is :person(name) { @players.has(name) }
+  claim if (old self).is_in_order() and (old @sites).at(site_name).builders.has(builder) {
+    @is_in_order()
+  }
 
   if builder is :person(name) { @players.at_to_edit(name).site = none }
   @act_at_site(edit tx, site_name, site => site.leave(builder, now))
