@@ -10,7 +10,8 @@
 7. A builder who leaves or stalls can't hold up everyone else's game, and nor can a computer
    builder, whoever comes or goes.
 8. At a site that has stayed open, no game starts with the last opener's turn. When I'm due to open,
-   I stay due until I lash a game's first pole or leave, however the others come, go and start games.
+   I stay due until I lash a game's first pole or leave, however the others come, go and start
+   games.
 9. While I read at least 1,000 bytes a second, nothing that others type, on however many
    connections, disconnects me or leaves me over a minute behind on my news.
 10. A computer builder plays by my rules: one pole on its own turn, which I could have lashed in its
@@ -26,7 +27,8 @@
 ### Games
 - A pole that removes no freedom may be played. "Freedom left" counts the whole grid: 60 at first,
   two for each joint above the ground.
-- A joint that's lashed to two fixed joints is fixed, even if the three are drawn in a straight line.
+- A joint that's lashed to two fixed joints is fixed, even if the three are drawn in a straight
+  line.
 - Nobody can join or watch a game that's under way.
 - A builder who leaves, disconnects or is dismissed can't come back to that game. They keep their
   joints, but can't win. If only one builder is left, that one wins whatever the score. Otherwise
@@ -59,20 +61,20 @@
 ### Talk
 - Anyone at a site may `say` a remark at any time. The people there, the speaker included, hear one
   line, "ann says: Good luck!", with no picture. Computer builders neither talk nor listen.
-- The remark is all that follows the word `say`, and keeps its case. Each run of spaces or tabs in it
-  becomes one space, and none is left at either end.
+- The remark is all that follows the word `say`, and keeps its case. Each run of spaces or tabs in
+  it becomes one space, and none is left at either end.
 - It's then refused for the first of these: it's empty, it has anything but ASCII from space to `~`
-  (even a stray carriage return or form feed), it has over 200 characters, the speaker is at no site,
-  someone there has a backlog, or the speaker is too fast. Only the speaker hears a refusal.
+  (even a stray carriage return or form feed), it has over 200 characters, the speaker is at no
+  site, someone there has a backlog, or the speaker is too fast. Only the speaker hears a refusal.
 
 ### Floods
 - A person's *backlog* stops a `join` or a `hire` at their site while over 32 KB of news is waiting
   for them, and stops a remark that would leave over 32 KB waiting. The sender is told to try again
   in a moment. So the others can't pile up 64 KB even for a very slow reader.
-- The limits on remarks and newcomers are the last reasons given for a refusal. Each counts only what
-  was accepted, and stops counting it when it's exactly ten seconds or a minute old.
-- Remarks are counted for as long as a connection lasts, whichever sites it leaves or joins. The join
-  that opens a site counts as one of its newcomers.
+- The limits on remarks and newcomers are the last reasons given for a refusal. Each counts only
+  what was accepted, and stops counting it when it's exactly ten seconds or a minute old.
+- Remarks are counted for as long as a connection lasts, whichever sites it leaves or joins. The
+  join that opens a site counts as one of its newcomers.
 
 ### Computer builders
 - Any person at a site may `hire` one. That's refused whenever a newcomer's `join` would be, in the
